@@ -1,0 +1,25 @@
+// The imaginary space. A node has a position on a plane, which stands for the core of the network,
+// and a height above it, which stands for the node's own access link. Lengths are in milliseconds.
+import vectors { Vec2, vec2 }
+
+pub type Position = Vec2<F64>
+pub type Height = F64 where it >= 0.0
+pub data Coordinate { position: Position, height: Height }
+
+pub const origin = Coordinate { position: vec2(0.0, 0.0), height: 0.0 }
+
+pub fn to_milliseconds(duration: Duration) -> F64 { F64(duration.micros()) / 1000.0 }
+
+pub fn distance(a: Position, b: Position) -> F64 { (a - b).length() }
+
+// A message goes down from one node, across the plane and up to the other.
+pub fn path_length(a: Coordinate, b: Coordinate) -> F64 {
+  distance(a.position, b.position) + (a.height + b.height)
+}
+
+// The round trip that two coordinates predict, to the nearest microsecond.
+pub fn predicted_delay(a: Coordinate, b: Coordinate) -> Duration {
+  micros = (path_length(a, b) * 1000.0).round().to_int()
+    else panic("coordinates stay on the scale of the delays that they were learned from")
+  micros * 1us
+}

@@ -1,0 +1,52 @@
+// How one measurement moves a node. This follows Vivaldi (Dabek, Cox, Kaashoek and Morris, 2004):
+// a spring joins the node to its neighbor, and is at rest when its length is the measured delay.
+import ./space { Coordinate, Position }
+
+// A node is never quite sure, or it would ignore every later measurement.
+const max_confidence = 0.99
+
+// The most of a prediction's error that one measurement corrects.
+const stiffness = 0.25
+
+// The most that one measurement counts for in a node's confidence.
+const confidence_gain = 0.25
+
+pub type Confidence = F64 where 0.0 <= it <= max_confidence
+
+// Where a node believes that it is, and how well that has predicted its recent measurements.
+pub data Estimate { coordinate: Coordinate = space.origin, confidence: Confidence = 0.0 }
+
+// Returns a node's estimate after it has measured a round trip to a neighbor. If the two are at the
+// same position, the node moves along `escape`, which has a length of 1.
+pub fn nudge(own: Estimate, neighbor: Estimate, measured: Duration, escape: Position) -> Estimate {
+  predicted = space.path_length(own.coordinate, neighbor.coordinate)
+  actual = space.to_milliseconds(measured)
+
+  // The less confident end of the spring gives way more.
+  own_doubt = 1.0 - own.confidence
+  weight = own_doubt / (own_doubt + (1.0 - neighbor.confidence))
+
+  push = stiffness * weight * (actual - predicted)
+  confidence =
+    own.confidence + confidence_gain * weight * (agreement(predicted, actual) - own.confidence)
+  Estimate {
+    coordinate: pushed(own.coordinate, neighbor.coordinate.position, push, escape),
+    confidence: min(confidence, max_confidence),
+  }
+}
+
+// Returns 1 for a perfect prediction, and less for a worse one, down to 0.
+fn agreement(predicted: F64, actual: F64) -> F64 {
+  if predicted == actual { 1.0 } else { min(predicted, actual) / max(predicted, actual) }
+}
+
+// Moves `own` away from `other` by `push`, or toward it if that's negative. The plane and the
+// height take half each. A pull stops at the other's position, and at the plane.
+fn pushed(own: Coordinate, other: Position, push: F64, escape: Position) -> Coordinate {
+  away = (own.position - other).normalize() else escape
+  step = max(push / 2.0, -space.distance(own.position, other))
+  Coordinate {
+    position: own.position + away.scale(step),
+    height: max(own.height + push / 2.0, 0.0),
+  }
+}

@@ -1,0 +1,62 @@
+import vectors { vec2 }
+import ./space { Sample, at }
+
+const east = vec2(1.0, 0.0)
+
+fn unsure(coordinate: Coordinate) -> Estimate { Estimate { coordinate } }
+
+test "a slow reply pushes a node away, and a quick one pulls it closer" {
+  own = unsure(at(0.0, 30.0, 10.0))
+  expect nudge(own, Estimate {}, 72ms, east).coordinate == at(0.0, 32.0, 12.0)
+  expect nudge(own, Estimate {}, 8ms, east).coordinate == at(0.0, 28.0, 8.0)
+  expect nudge(own, Estimate {}, 40ms, east).coordinate == own.coordinate
+}
+
+test "nodes at the same position come apart" {
+  expect nudge(Estimate {}, Estimate {}, 32ms, east).coordinate == at(2.0, 0.0, 2.0)
+}
+
+test "a pull stops at the neighbor's position and at the plane" {
+  expect nudge(unsure(at(1.0, 0.0, 1.0)), unsure(at(0.0, 0.0, 500.0)), 0ms, east).coordinate
+    == space.origin
+}
+
+test "the less confident node gives way more" {
+  sure = Estimate { confidence: 0.75 }
+  expect nudge(Estimate {}, sure, 40ms, east).coordinate.height.is_near(4.0, 1e-9)
+  expect nudge(sure, Estimate {}, 40ms, east).coordinate.height.is_near(1.0, 1e-9)
+}
+
+test "confidence rises after a good prediction, and falls after a bad one" {
+  own = Estimate { coordinate: at(40.0, 0.0), confidence: 0.5 }
+  neighbor = Estimate { confidence: 0.5 }
+  expect nudge(own, neighbor, 40ms, east).confidence == 0.5625
+  expect nudge(own, neighbor, 160ms, east).confidence == 0.46875
+  expect nudge(own, neighbor, 10ms, east).confidence == 0.46875
+}
+
+test "a node that has been right for a long time still follows a route change" {
+  var own = Estimate {}
+  for _ in 0..5000 { own = nudge(own, Estimate {}, 0ms, east) }
+  expect own.confidence == 0.99
+
+  for _ in 0..200 { own = nudge(own, Estimate {}, 50ms, east) }
+  expect (space.predicted_delay(own.coordinate, space.origin) - 50ms).abs() < 1ms
+}
+
+type Percent = u8 where it <= 99
+
+test "a measurement never makes the prediction for that neighbor worse" (
+  own: (Sample, Percent),
+  neighbor: (Sample, Percent),
+  micros: u32,
+) {
+  before = Estimate { coordinate: own.0.coordinate(), confidence: F64(own.1) / 100.0 }
+  other = Estimate { coordinate: neighbor.0.coordinate(), confidence: F64(neighbor.1) / 100.0 }
+  measured = Int(micros) * 1us
+  after = nudge(before, other, measured, east)
+
+  old_prediction = space.predicted_delay(before.coordinate, other.coordinate)
+  new_prediction = space.predicted_delay(after.coordinate, other.coordinate)
+  expect min(old_prediction, measured) <= new_prediction <= max(old_prediction, measured)
+}
