@@ -1,0 +1,113 @@
+// The rules that each node follows. A node knows nothing of the network or of the delay table: it's
+// told the time, and is handed the messages that reach it.
+import math { tau }
+import random
+import vectors { vec2 }
+import ./spring { Estimate }
+
+pub type NodeId = Size
+
+// A node numbers its pings from 0, and never uses a number again.
+pub type PingId = Size
+
+pub data Ping { from: NodeId, to: NodeId, id: PingId }
+
+// `id` is that of the ping, and `estimate` is the replying node's.
+pub data Reply { from: NodeId, to: NodeId, id: PingId, estimate: Estimate }
+
+pub data Settings { timeout: Duration }
+
+// The time is counted from the start of the run, as all times are.
+data SentPing { to: NodeId, at: Duration }
+
+pub type Node {
+  pub readonly id: NodeId,
+  pub readonly settings: Settings,
+  pub readonly working: Estimate = Estimate {},
+  pub readonly pings_sent: PingId = 0,
+  pub readonly replies_counted: Size = 0,
+  awaited: Map<PingId, SentPing> = Map(),
+  rng: random.Rng,
+
+  // Every ping that was sent, in order, and the ping that each counted reply answered.
+  sent: ProofOnly<List<SentPing>> = proof_only([]),
+  answered: ProofOnly<List<PingId>> = proof_only([]),
+}
+  claim @sent.size == @pings_sent and @answered.size == @replies_counted
+  claim every id, ping in @awaited {
+    id < @pings_sent and ping == @sent[id] and not @answered.has(id)
+  }
+
+  // Only a ping that was sent is answered, and none is answered twice.
+  claim every id in @answered {
+    id < @pings_sent and @answered.count(other => other == id) == 1
+  }
+
+  // A node moves only when it counts a reply.
+  claim every method {
+    if @replies_counted == old @replies_counted { identical(@working, old @working) }
+  }
+
+pub fn Node.new(id: NodeId, settings: Settings, rng: random.Rng) -> Node {
+  Node { id, settings, rng }
+}
+
+fn is_overdue(ping: SentPing, now: Duration, timeout: Duration) -> Bool { now - ping.at > timeout }
+
+// Starts a measurement, and gives up on the pings that have timed out.
+pub fn Node.ping(edit self, to: NodeId, now: Duration) -> Ping {
+  claim result == Ping { from: @id, to, id: old @pings_sent }
+  claim @sent == old @sent + [SentPing { to, at: now }] and @answered == old @answered
+  claim @awaited.has(result.id)
+  claim every id, ping in old @awaited {
+    if now - ping.at <= @settings.timeout { @awaited.has(id) }
+  }
+
+  timeout = @settings.timeout
+  @awaited.retain((_, ping) => not is_overdue(ping, now, timeout))
+
+  id = @pings_sent
+  @awaited[id] = SentPing { to, at: now }
+  @sent = proof_only(@sent + [SentPing { to, at: now }])
+  @pings_sent += 1
+  Ping { from: @id, to, id }
+}
+
+pub fn Node.answer(self, ping: Ping) -> Reply {
+  claim result.from == @id and result.to == ping.from and result.id == ping.id
+
+  Reply { from: @id, to: ping.from, id: ping.id, estimate: @working }
+}
+
+// Counts a reply, and returns the round trip that it measured. Returns none for a reply that's
+// repeated, late, meant for another node, or not from the node that was pinged.
+pub fn Node.receive(edit self, reply: Reply, now: Duration) -> Duration? {
+  claim (result is not none)
+    == (reply.to == @id
+      and (old @awaited).get(reply.id) is some(ping)
+      and ping.to == reply.from
+      and now - ping.at <= @settings.timeout)
+  claim if result is some(measured) {
+    reply.from == @sent[reply.id].to
+      and measured == now - @sent[reply.id].at
+      and @answered == old @answered + [reply.id]
+  }
+
+  claim if result is none { identical(self, old self) }
+  claim every other: PingId {
+    other == reply.id or @awaited.get(other) == (old @awaited).get(other)
+  }
+
+  ping = try @awaited.get(reply.id)
+  if reply.to != @id or reply.from != ping.to { return none }
+  if is_overdue(ping, now, @settings.timeout) { return none }
+
+  measured = now - ping.at
+  _ = @awaited.swap_remove(reply.id)
+  @answered = proof_only(@answered + [reply.id])
+  @replies_counted += 1
+
+  angle = @rng.float() * tau
+  @working = spring.nudge(@working, reply.estimate, measured, vec2(angle.cos(), angle.sin()))
+  measured
+}
