@@ -3,6 +3,7 @@
 import math { tau }
 import random
 import vectors { vec2 }
+import ./space { Coordinate }
 import ./spring { Estimate }
 
 pub type NodeId = Size
@@ -15,7 +16,7 @@ pub data Ping { from: NodeId, to: NodeId, id: PingId }
 // `id` is that of the ping, and `estimate` is the replying node's.
 pub data Reply { from: NodeId, to: NodeId, id: PingId, estimate: Estimate }
 
-pub data Settings { timeout: Duration }
+pub data Settings { timeout: Duration, threshold: Duration }
 
 // The time is counted from the start of the run, as all times are.
 data SentPing { to: NodeId, at: Duration }
@@ -24,6 +25,8 @@ pub type Node {
   pub readonly id: NodeId,
   pub readonly settings: Settings,
   pub readonly working: Estimate = Estimate {},
+  pub readonly published: Coordinate = space.origin,
+  pub readonly publications: Size = 0,
   pub readonly pings_sent: PingId = 0,
   pub readonly replies_counted: Size = 0,
   awaited: Map<PingId, SentPing> = Map(),
@@ -47,6 +50,22 @@ pub type Node {
   claim every method {
     if @replies_counted == old @replies_counted { identical(@working, old @working) }
   }
+
+  // What's published changes only after the working value has moved past the threshold, and then
+  // it becomes the working value.
+  claim every method {
+    identical(@published.position, old @published.position)
+      or (identical(@published.position, @working.coordinate.position)
+        and space.distance(@working.coordinate.position, old @published.position)
+          > space.to_milliseconds(old @settings.threshold))
+  }
+  claim every method {
+    identical(@published.height, old @published.height)
+      or (identical(@published.height, @working.coordinate.height)
+        and (@working.coordinate.height - old @published.height).abs()
+          > space.to_milliseconds(old @settings.threshold))
+  }
+  claim every method { @id == old @id and @settings == old @settings }
 
 pub fn Node.new(id: NodeId, settings: Settings, rng: random.Rng) -> Node {
   Node { id, settings, rng }
@@ -98,6 +117,18 @@ pub fn Node.receive(edit self, reply: Reply, now: Duration) -> Duration? {
     other == reply.id or @awaited.get(other) == (old @awaited).get(other)
   }
 
+  // What has moved past the threshold is published.
+  spec limit = space.to_milliseconds((old @settings).threshold)
+  claim if result is not none
+      and space.distance(@working.coordinate.position, old @published.position) > limit {
+    identical(@published.position, @working.coordinate.position)
+  }
+
+  claim if result is not none
+      and (@working.coordinate.height - old @published.height).abs() > limit {
+    identical(@published.height, @working.coordinate.height)
+  }
+
   ping = try @awaited.get(reply.id)
   if reply.to != @id or reply.from != ping.to { return none }
   if is_overdue(ping, now, @settings.timeout) { return none }
@@ -109,5 +140,17 @@ pub fn Node.receive(edit self, reply: Reply, now: Duration) -> Duration? {
 
   angle = @rng.float() * tau
   @working = spring.nudge(@working, reply.estimate, measured, vec2(angle.cos(), angle.sin()))
+  if republish(edit @published, @working.coordinate, @settings.threshold) { @publications += 1 }
   measured
+}
+
+// Publishes the position, the height or both, if they have moved past the threshold since they were
+// last published. Returns whether either had.
+fn republish(edit published: Coordinate, working: Coordinate, threshold: Duration) -> Bool {
+  limit = space.to_milliseconds(threshold)
+  position_moved = space.distance(working.position, published.position) > limit
+  height_moved = (working.height - published.height).abs() > limit
+  if position_moved { published.position = working.position }
+  if height_moved { published.height = working.height }
+  position_moved or height_moved
 }

@@ -1,4 +1,8 @@
-fn node(id: NodeId) -> Node { Node.new(id, Settings { timeout: 1s }, random.stream(1, id)) }
+import ./space { at }
+
+fn node(id: NodeId, threshold: Duration = 0ms) -> Node {
+  Node.new(id, Settings { timeout: 1s, threshold }, random.stream(1, id))
+}
 
 test "a reply measures the round trip, and moves the node" {
   var asker = node(0)
@@ -78,4 +82,50 @@ test "a node agrees with a list of every ping that it sent" (steps: List<Step>) 
   }
 
   expect asker.replies_counted == model.count(ping => ping.is_answered)
+}
+
+test "each part is published once it's past the threshold, and not when it's exactly there" {
+  (working, expected) = each(
+    (at(3.0, 4.0, 15.0), at(0.0, 0.0, 10.0)),
+    (at(3.0, 4.1, 15.0), at(3.0, 4.1, 10.0)),
+    (at(3.0, 4.0, 15.1), at(0.0, 0.0, 15.1)),
+    (at(-6.0, 0.0, 4.9), at(-6.0, 0.0, 4.9)),
+  )
+  var published = at(0.0, 0.0, 10.0)
+  expect republish(edit published, working, 5ms) == (expected != at(0.0, 0.0, 10.0))
+  expect published == expected
+}
+
+fn Node.measure(edit self, round_trip: Duration) {
+  reply = node(1).answer(@ping(1, 0s))
+  expect @receive(reply, round_trip) == round_trip
+}
+
+test "small moves add up until they pass the threshold" {
+  var asker = node(0, threshold: 3ms)
+  asker.measure(32ms)  // This moves it by 2ms, and the next by 1.65ms.
+  expect asker.published == space.origin and asker.publications == 0
+
+  asker.measure(32ms)
+  expect asker.published == asker.working.coordinate and asker.publications == 1
+}
+
+test "a reply carries the working coordinate" {
+  var asker = node(0, threshold: 1h)
+  asker.measure(32ms)
+  expect asker.answer(Ping { from: 1, to: 0, id: 0 }).estimate == asker.working
+}
+
+test "what's published is never further behind than the threshold" (
+  delays: List<u8>,
+  threshold: u8,
+) {
+  var asker = node(0, threshold: Int(threshold) * 100us)
+  for delay in delays {
+    asker.measure(Int(delay) * 1ms)
+    working = asker.working.coordinate
+    gap = working.position - asker.published.position
+    expect gap.x.hypot(gap.y) <= F64(threshold) / 10.0 + 1e-9
+    expect (working.height - asker.published.height).abs() <= F64(threshold) / 10.0
+  }
 }
