@@ -1,0 +1,99 @@
+// The simulated network, which delays, loses and repeats messages.
+import random
+import ./delays { Delay, DelayTable }
+import ./node { NodeId, Ping, Reply }
+
+pub type Message = ping(Ping) | reply(Reply)
+
+pub type Percent = F64 where 0.0 <= it <= 100.0
+pub type Routes = all | between(NodeId, NodeId)
+
+pub type Change =
+  | route(NodeId, NodeId, Delay?)
+  | loss(Routes, Percent)
+  | duplication(Routes, Percent)
+
+pub data ScheduledChange { at: Duration, change: Change }
+
+// `sequence` keeps the messages that arrive together in the order that they were sent.
+pub data Delivery { at: Duration, sequence: Size, message: Message }
+
+fn is_earlier(a: Delivery, b: Delivery) -> Bool { (a.at, a.sequence) < (b.at, b.sequence) }
+
+// How often something happens to a message, in either direction of a route.
+type Rates { usual: Percent = 0.0, by_route: Map<(NodeId, NodeId), Percent> = Map() }
+
+fn Rates.set(edit self, routes: Routes, percent: Percent) {
+  match routes {
+    :all => self = Rates { usual: percent }
+    :between(a, b) => @by_route[(min(a, b), max(a, b))] = percent
+  }
+}
+
+fn Rates.probability(self, a: NodeId, b: NodeId) -> F64 {
+  (@by_route.get((min(a, b), max(a, b))) else @usual) / 100.0
+}
+
+pub type Network {
+  pub readonly delays: DelayTable,
+  loss: Rates = Rates {},
+  duplication: Rates = Rates {},
+  upcoming: List<ScheduledChange>,  // The next one is last.
+  in_flight: Heap<Delivery> = Heap(),
+  next_sequence: Size = 0,
+  rng: random.Rng,
+}
+
+// Changes may be in any order. Those at the same time are made in the order given.
+pub fn Network.new(
+  take delays: DelayTable,
+  changes: [ScheduledChange],
+  rng: random.Rng,
+) -> Network {
+  Network { delays, upcoming: changes.sorted_by(change => change.at).reversed(), rng }
+}
+
+// Makes the changes that are due by `now`. They don't affect the messages that are on their way.
+pub fn Network.advance(edit self, now: Duration) {
+  while @upcoming.last() is some(next) and next.at <= now {
+    match next.change {
+      :route(a, b, delay) => @delays.set(a, b, delay)
+      :loss(routes, percent) => @loss.set(routes, percent)
+      :duplication(routes, percent) => @duplication.set(routes, percent)
+    }
+
+    _ = @upcoming.pop()
+  }
+}
+
+pub fn Network.send(edit self, message: Message, now: Duration) {
+  @advance(now)
+  (from, to) = match message {
+    :ping(ping) => (ping.from, ping.to)
+    :reply(reply) => (reply.from, reply.to)
+  }
+
+  round_trip = @delays.between(from, to) else return
+  if @rng.chance(@loss.probability(from, to)) { return }
+
+  // The reply takes the odd microsecond, so that the two legs add up to the round trip.
+  travel = if message is :ping(_) { round_trip / 2 } else { round_trip - round_trip / 2 }
+  @enqueue(message, now + travel)
+
+  if @rng.chance(@duplication.probability(from, to)) {
+    lag = @rng.between(0, round_trip.micros()) * 1us
+    @enqueue(message, now + travel + lag)
+  }
+}
+
+fn Network.enqueue(edit self, message: Message, at: Duration) {
+  @in_flight.push(Delivery { at, sequence: @next_sequence, message }, is_earlier)
+  @next_sequence += 1
+}
+
+// Removes and returns the next message to arrive, unless that's after `limit`.
+pub fn Network.deliver(edit self, limit: Duration?) -> Delivery? {
+  next = try @in_flight.peek()
+  if limit is some(time) and next.at > time { return none }
+  @in_flight.pop(is_earlier)
+}

@@ -1,0 +1,67 @@
+import ./delays { table_of }
+import ./spring { Estimate }
+
+fn three_nodes(changes: [ScheduledChange]) -> Network {
+  Network.new(table_of([[], [10], [40, 20]]), changes, random.new(1))
+}
+
+fn at(time: Duration, change: Change) -> ScheduledChange { ScheduledChange { at: time, change } }
+fn ping(from: NodeId, to: NodeId, id: Size = 0) -> Message { :ping(Ping { from, to, id }) }
+
+fn Network.arrivals(edit self) -> List<Duration> {
+  var times = List<Duration>()
+  while @deliver(none) is some(delivery) { times.push(delivery.at) }
+  times
+}
+
+// Sends 1,000 pings, and returns how many arrive.
+fn Network.flood(edit self, from: NodeId, to: NodeId, now: Duration) -> Int {
+  for _ in 0..1000 { @send(ping(from, to), now) }
+  @arrivals().size
+}
+
+test "messages arrive in order of time, and then of sending" {
+  var network = three_nodes([])
+  for message in [ping(0, 2), ping(0, 1, 1), ping(1, 0, 2)] { network.send(message, 0s) }
+  expect network.deliver(4ms) is none
+  expect network.deliver(5ms)?.message == ping(0, 1, 1)
+  expect network.deliver(5ms)?.message == ping(1, 0, 2)
+  expect network.arrivals() == [20ms]
+}
+
+test "the two legs add up to an odd round trip" {
+  var network = three_nodes([at(0s, :route(0, 1, 7us))])
+  network.send(ping(0, 1), 0s)
+  network.send(:reply(Reply { from: 1, to: 0, id: 0, estimate: Estimate {} }), 3us)
+  expect network.arrivals() == [3us, 7us]
+}
+
+test "a route change affects the messages that are sent from then on" {
+  var network = three_nodes([
+    at(2s, :route(0, 1, none)),
+    at(1s, :route(0, 1, 999ms)),
+    at(1s, :route(1, 0, 100ms)),
+  ])
+  for time in [999ms, 1s, 2s] { network.send(ping(0, 1), time) }
+  expect network.arrivals() == [1004ms, 1050ms]
+}
+
+test "a loss applies to its own routes, until a later one replaces it" {
+  var network = three_nodes([
+    at(0s, :loss(:between(1, 0), 100.0)),
+    at(1s, :loss(:all, 25.0)),
+    at(2s, :loss(:between(0, 1), 0.0)),
+  ])
+  expect network.flood(0, 1, 0s) == 0 and network.flood(1, 0, 0s) == 0
+  expect network.flood(0, 2, 0s) == 1000
+  expect 700 <= network.flood(0, 1, 1s) <= 800
+  expect network.flood(1, 0, 2s) == 1000
+  expect 700 <= network.flood(0, 2, 2s) <= 800
+}
+
+test "a copy trails its original by up to a round trip" {
+  var network = three_nodes([at(0s, :duplication(:all, 100.0))])
+  network.send(ping(0, 1), 0s)
+  times = network.arrivals()
+  expect times.size == 2 and times[0] == 5ms and times[1] <= 15ms
+}
