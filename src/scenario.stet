@@ -1,8 +1,10 @@
 // Reads the user's file, whose format README.md describes.
+import time
 import ./delays { Delay, DelayTable }
+import ./network { Change, Percent, Routes, ScheduledChange }
 import ./node { NodeId }
 
-pub data Scenario { names: List<Text>, delays: DelayTable }
+pub data Scenario { names: List<Text>, delays: DelayTable, changes: List<ScheduledChange> }
 
 // A mistake in the file. `line` is none if no one line is at fault.
 pub data Mistake { line: Int?, message: Text }
@@ -14,12 +16,23 @@ fn Line.mistake(self, message: Str) -> Mistake { Mistake { line: @number, messag
 
 pub fn parse(text: Str) -> Scenario {
   lines = split_lines(text)
+  rows = lines.filter(line => line.words[0] == "node")
+  numbers = number_nodes(rows)
+  delays = parse_table(rows)
+
+  var changes = List<ScheduledChange>()
   for line in lines {
-    if line.words[0] != "node" { fail line.mistake("expected `node`") }
+    match line.words {
+      ["node", ..] => {}
+      ["at", when, ..] => changes.push(ScheduledChange {
+        at: line.time(when),
+        change: line.change(line.words[2..], numbers),
+      })
+      else => changes.push(ScheduledChange { at: 0s, change: line.change(line.words, numbers) })
+    }
   }
 
-  numbers = number_nodes(lines)
-  Scenario { names: numbers.keys(), delays: parse_table(lines) }
+  Scenario { names: numbers.keys(), delays, changes }
 }
 
 fn split_lines(text: Str) -> List<Line> {
@@ -76,6 +89,48 @@ fn parse_table(rows: [Line]) -> DelayTable {
 
   delays
 }
+
+fn Line.change(self, words: [Str], numbers: Map<Text, NodeId>) -> Change {
+  match words {
+    ["route", first, second, delay] => {
+      (a, b) = @route(first, second, numbers)
+      :route(a, b, @delay(delay))
+    }
+    ["route", ..] => fail @mistake("expected `route NODE NODE DELAY`")
+    ["loss", share, ..] => :loss(@routes(words[2..], numbers), @percent(share))
+    ["duplicate", share, ..] => :duplication(@routes(words[2..], numbers), @percent(share))
+    else => fail @mistake(
+      "expected a `node` line, or a change such as `loss 5%` or `at 10m route a b 80`"
+    )
+  }
+}
+
+fn Line.routes(self, words: [Str], numbers: Map<Text, NodeId>) -> Routes {
+  if words.is_empty() { return :all }
+  [first, second] = words else fail @mistake("expected two nodes after the percentage, or none")
+  (a, b) = @route(first, second, numbers)
+  :between(a, b)
+}
+
+fn Line.route(self, first: Str, second: Str, numbers: Map<Text, NodeId>) -> (NodeId, NodeId) {
+  if first == second { fail @mistake("a route joins two different nodes") }
+  (@node(first, numbers), @node(second, numbers))
+}
+
+fn Line.node(self, name: Str, numbers: Map<Text, NodeId>) -> NodeId {
+  numbers.get(name) else fail @mistake("there's no node named {name}")
+}
+
+fn Line.time(self, word: Str) -> Duration {
+  if time.parse_duration(word) is some(at) and at >= 0s { return at }
+  fail @mistake("{word} isn't a time: expected one such as 90s or 1h30m")
+}
+
+fn Line.percent(self, word: Str) -> Percent {
+  parse_percent(word) else fail @mistake("{word} isn't a percentage from 0% to 100%")
+}
+
+fn parse_percent(word: Str) -> Percent? { Percent.of(try (try word.strip_suffix("%")).to_float()) }
 
 // Reads milliseconds, or a dash for no route.
 fn Line.delay(self, word: Str) -> Delay? {

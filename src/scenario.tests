@@ -34,3 +34,36 @@ test mistake_in {
   "node a 0 -\nnode b 2 0"   => "2: the delay to a is 2, but line 1 has -"
   "node a x"                 => "1: x isn't a delay: expected milliseconds from 0 up to a day, or -"
 }
+
+const two_nodes = "node a 0 1\nnode b 1 0\n"
+
+test "changes are read, even above the table" {
+  scenario = parse(
+    "loss 2.5%\n{two_nodes}at 1m30s route b a 80\nat 2h route a b -\nat 1s duplicate 100% a b"
+  )
+  expect scenario.changes == [
+    ScheduledChange { at: 0s, change: :loss(:all, 2.5) },
+    ScheduledChange { at: 90s, change: :route(1, 0, 80ms) },
+    ScheduledChange { at: 2h, change: :route(0, 1, none) },
+    ScheduledChange { at: 1s, change: :duplication(:between(0, 1), 100.0) },
+  ]
+}
+
+test "a wrong change is refused" {
+  unknown = "expected a `node` line, or a change such as `loss 5%` or `at 10m route a b 80`"
+  (line, message) = each(
+    ("route a b", "expected `route NODE NODE DELAY`"),
+    ("route a a 5", "a route joins two different nodes"),
+    ("route a c 5", "there's no node named c"),
+    ("loss 5", "5 isn't a percentage from 0% to 100%"),
+    ("loss 101%", "101% isn't a percentage from 0% to 100%"),
+    ("duplicate nan%", "nan% isn't a percentage from 0% to 100%"),
+    ("loss 5% a", "expected two nodes after the percentage, or none"),
+    ("at -1s loss 5%", "-1s isn't a time: expected one such as 90s or 1h30m"),
+    ("at 10 loss 5%", "10 isn't a time: expected one such as 90s or 1h30m"),
+    ("at 1s", unknown),
+    ("at 1s node c 0", unknown),
+    ("hello", unknown),
+  )
+  expect mistake_in(two_nodes + line) == "3: {message}"
+}
