@@ -2,17 +2,45 @@
 import cli
 import io
 import system
+import ./node
 import ./report
-import ./scenario
+import ./scenario { Scenario }
+import ./simulation { NeighborCount, Period, Plan }
 import ./triples
+
+type Threshold = Duration where it >= 0s, "can't be negative"
 
 // Simulates nodes that learn their coordinates from pings, and reports what they predict.
 data Options {
   file: cli.FileOrDash,  // the delay table, route changes and losses, or - for standard input
-  triples: Size = 5,     // how many impossible triples to list
+  duration: Period = 30m,  // how long the nodes go on pinging, in simulated time
+  interval: Period = 1s,  // the time between one node's pings
+  timeout: Period = 5s,  // how long a node waits for a reply
+  threshold: Threshold = 2ms,  // how far a node moves before it publishes again
+  neighbors: NeighborCount = 16,  // how many others each node pings
+  seed: Int = 1,  // chooses the neighbors and the losses
+  triples: Size = 5,  // how many impossible triples to list
 }
 
 Options is cli.Cli { file as "FILE" }
+
+fn simulate_and_report(given: Scenario, options: Options) -> Text {
+  plan = Plan {
+    duration: options.duration,
+    interval: options.interval,
+    neighbors: options.neighbors,
+    seed: options.seed,
+    settings: node.Settings { timeout: options.timeout, threshold: options.threshold },
+  }
+
+  run = simulation.run(given, plan)
+  sections = [
+    report.summary(plan, run),
+    report.coordinates(given.names, run),
+    report.impossible_triples(given.names, triples.find(run.delays(), options.triples)),
+  ]
+  sections.join("\n")
+}
 
 fn complain(exit_code: u8, message: Str) -> u8 {
   io.report(exit_code, "roundtrips: {system.unquoted_line(message)}")
@@ -27,7 +55,7 @@ fn main() -> u8 {
     return complain(1, place + mistake.message)
   }
 
-  output = report.impossible_triples(given.names, triples.find(given.delays, options.triples))
+  output = simulate_and_report(given, options)
   io.write_stdout(output) catch e { return complain(3, "the report is incomplete: {e}") }
   0
 }

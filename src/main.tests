@@ -32,3 +32,36 @@ test "a mistake in the scenario exits with 1, and a missing file with 2" with sc
       == CommandResult { exit_code: 2, stderr: "roundtrips: \"x\": no such file or folder\n" }
   })
 }
+
+test "triples are found in the table as it is at the end" with scenarios {
+  with_tool(() => {
+    mended = triangle + "at 1m route a c 25"
+    expect run_command("- --duration 2m", input: mended).stdout.ends_with("could fit: 0\n")
+
+    early = run_command("- --duration 1m", input: mended).stdout
+    expect early.contains("could fit: 1\n")
+    expect early.starts_with("""
+      3 nodes sent 180 pings in 1m0s.
+      Replies: 180 counted, 0 ignored as repeated or late.
+      The run ended before 1 change in the scenario.
+      """)
+  })
+}
+
+test "the seed decides the report" with scenarios {
+  with_tool(() => {
+    lossy = triangle + "loss 30%\nduplicate 30%"
+    first = run_command("- --duration 1m --seed 7", input: lossy)
+    expect first == run_command("- --duration 1m --seed 7", input: lossy)
+    expect first != run_command("- --duration 1m --seed 8", input: lossy)
+  })
+}
+
+test "an option that's out of range exits with 2" with scenarios {
+  with_tool(() => {
+    for option in ["duration=0s", "interval=0s", "timeout=-1s", "threshold=-1ms", "neighbors=0"] {
+      result = run_command("triangle --{option}")
+      expect result.exit_code == 2 and result.stderr.contains("--{option.cut('=').0}")
+    }
+  })
+}

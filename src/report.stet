@@ -1,10 +1,50 @@
 // Words the results for the user.
 import decimal
+import time
 import unicode
+import ./simulation { Plan, Simulation }
 import ./triples { Findings }
 
 // Nothing is rounded off, so two delays that look tied are tied.
 fn milliseconds(delay: Duration) -> Text { decimal.text(delay.micros(), 3) }
+
+fn counted(count: Int, one: Str, many: Str) -> Text {
+  "{count.with_commas()} {if count == 1 { one } else { many }}"
+}
+
+pub fn summary(plan: Plan, run: Simulation) -> Text {
+  nodes = counted(run.nodes.size, "node", "nodes")
+  pings = counted(run.nodes.sum(node => node.pings_sent), "ping", "pings")
+  replies = run.nodes.sum(node => node.replies_counted).with_commas()
+  var text = "{nodes} sent {pings} in {time.format_duration(plan.duration)}.\n"
+  text += "Replies: {replies} counted, {run.replies_ignored.with_commas()} ignored as repeated or late.\n"
+  if run.changes_after_end > 0 {
+    text += "The run ended before {counted(run.changes_after_end, "change", "changes")} in the scenario.\n"
+  }
+
+  text
+}
+
+pub fn coordinates(names: [Text], run: Simulation) -> Text {
+  var rows: List<List<Text>> = [
+    ["#", "node", "x ms", "y ms", "height ms", "confidence", "replies", "published"],
+  ]
+  for node in run.nodes {
+    rows.push([
+      "{node.id}",
+      names[node.id],
+      node.published.position.x.to_fixed(1),
+      node.published.position.y.to_fixed(1),
+      node.published.height.to_fixed(1),
+      node.working.confidence.to_fixed(2),
+      node.replies_counted.with_commas(),
+      node.publications.with_commas(),
+    ])
+  }
+
+  "Published coordinates\n"
+    + unicode.format_table(rows, [:right, :left, :right, :right, :right, :right, :right, :right])
+}
 
 pub fn impossible_triples(names: [Text], findings: Findings) -> Text {
   heading = "Triples that no geometry could fit: {findings.count.with_commas()}\n"
