@@ -1,8 +1,6 @@
 // The rules that each node follows. A node knows nothing of the network or of the delay table: it's
 // told the time, and is handed the messages that reach it.
-import math { tau }
 import random
-import vectors { vec2 }
 import ./space { Coordinate }
 import ./spring { Estimate }
 
@@ -138,8 +136,7 @@ pub fn Node.receive(edit self, reply: Reply, now: Duration) -> Duration? {
   @answered = proof_only(@answered + [reply.id])
   @replies_counted += 1
 
-  angle = @rng.float() * tau
-  @working = spring.nudge(@working, reply.estimate, measured, vec2(angle.cos(), angle.sin()))
+  @working = spring.nudge(@working, reply.estimate, measured, space.random_direction(edit @rng))
   if republish(edit @published, @working.coordinate, @settings.threshold) { @publications += 1 }
   measured
 }

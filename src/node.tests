@@ -125,7 +125,7 @@ test "what's published is never further behind than the threshold" (
     asker.measure(Int(delay) * 1ms)
     working = asker.working.coordinate
     gap = working.position - asker.published.position
-    expect gap.x.hypot(gap.y) <= F64(threshold) / 10.0 + 1e-9
+    expect gap.x.hypot(gap.y).hypot(gap.z) <= F64(threshold) / 10.0 + 1e-9
     expect (working.height - asker.published.height).abs() <= F64(threshold) / 10.0
   }
 }

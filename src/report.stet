@@ -27,7 +27,7 @@ pub fn summary(plan: Plan, run: Simulation) -> Text {
 
 pub fn coordinates(names: [Text], run: Simulation) -> Text {
   var rows: List<List<Text>> = [
-    ["#", "node", "x ms", "y ms", "height ms", "confidence", "replies", "published"],
+    ["#", "node", "x ms", "y ms", "z ms", "height ms", "confidence", "replies", "published"],
   ]
   for node in run.nodes {
     rows.push([
@@ -35,6 +35,7 @@ pub fn coordinates(names: [Text], run: Simulation) -> Text {
       names[node.id],
       node.published.position.x.to_fixed(1),
       node.published.position.y.to_fixed(1),
+      node.published.position.z.to_fixed(1),
       node.published.height.to_fixed(1),
       node.working.confidence.to_fixed(2),
       node.replies_counted.with_commas(),
@@ -42,8 +43,17 @@ pub fn coordinates(names: [Text], run: Simulation) -> Text {
     ])
   }
 
-  "Published coordinates\n"
-    + unicode.format_table(rows, [:right, :left, :right, :right, :right, :right, :right, :right])
+  "Published coordinates\n" + unicode.format_table(rows, [
+    :right,
+    :left,
+    :right,
+    :right,
+    :right,
+    :right,
+    :right,
+    :right,
+    :right,
+  ])
 }
 
 pub fn impossible_triples(names: [Text], findings: Findings) -> Text {

@@ -1,11 +1,13 @@
 pub fn at(x: F64, y: F64, height: Height = 0.0) -> Coordinate {
-  Coordinate { position: vec2(x, y), height }
+  Coordinate { position: vec3(x, y, 0.0), height }
 }
 
 // Generated tests use these, since a generated float is seldom on the scale of a delay.
-pub data Sample { x: i16, y: i16, height: u8 }
+pub data Sample { x: i16, y: i16, z: i16, height: u8 }
 
-pub fn Sample.coordinate(self) -> Coordinate { at(F64(@x) / 10.0, F64(@y) / 10.0, F64(@height)) }
+pub fn Sample.coordinate(self) -> Coordinate {
+  Coordinate { position: vec3(F64(@x), F64(@y), F64(@z)).scale(0.1), height: F64(@height) }
+}
 
 test predicted_delay {
   origin, origin                         => 0ms
@@ -15,6 +17,8 @@ test predicted_delay {
   origin, at(0.0004, 0.0)                => 0us
   origin, at(0.0006, 0.0)                => 1us
 }
+
+expect distance(vec3(1.0, 1.0, 1.0), vec3(3.0, 4.0, 7.0)) == 7.0
 
 test "a prediction is the same in both directions" (a: Sample, b: Sample) {
   expect predicted_delay(a.coordinate(), b.coordinate())

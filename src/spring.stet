@@ -40,8 +40,8 @@ fn agreement(predicted: F64, actual: F64) -> F64 {
   if predicted == actual { 1.0 } else { min(predicted, actual) / max(predicted, actual) }
 }
 
-// Moves `own` away from `other` by `push`, or toward it if that's negative. The plane and the
-// height take half each. A pull stops at the other's position, and at the plane.
+// Moves `own` away from `other` by `push`, or toward it if that's negative. The position and the
+// height take half each. A pull stops at the other's position, and at a height of 0.
 fn pushed(own: Coordinate, other: Position, push: F64, escape: Position) -> Coordinate {
   away = (own.position - other).normalize() else escape
   step = max(push / 2.0, -space.distance(own.position, other))

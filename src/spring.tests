@@ -1,7 +1,7 @@
-import vectors { vec2 }
+import vectors { vec3 }
 import ./space { Sample, at }
 
-const east = vec2(1.0, 0.0)
+const east = vec3(1.0, 0.0, 0.0)
 
 fn unsure(coordinate: Coordinate) -> Estimate { Estimate { coordinate } }
 
@@ -16,7 +16,7 @@ test "nodes at the same position come apart" {
   expect nudge(Estimate {}, Estimate {}, 32ms, east).coordinate == at(2.0, 0.0, 2.0)
 }
 
-test "a pull stops at the neighbor's position and at the plane" {
+test "a pull stops at the neighbor's position and at a height of 0" {
   expect nudge(unsure(at(1.0, 0.0, 1.0)), unsure(at(0.0, 0.0, 500.0)), 0ms, east).coordinate
     == space.origin
 }
