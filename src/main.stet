@@ -5,7 +5,7 @@ import system
 import ./node
 import ./report
 import ./scenario { Scenario }
-import ./simulation { NeighborCount, Period, Plan }
+import ./simulation { PositiveCount, Period, Plan }
 import ./triples
 
 type Threshold = Duration where it >= 0s, "can't be negative"
@@ -17,8 +17,9 @@ data Options {
   interval: Period = 1s,  // the time between one node's pings
   timeout: Period = 5s,  // how long a node waits for a reply
   threshold: Threshold = 2ms,  // how far a node moves before it publishes again
-  neighbors: NeighborCount = 16,  // how many others each node pings
+  neighbors: PositiveCount = 16,  // how many others each node pings
   seed: Int = 1,  // chooses the neighbors and the losses
+  top: PositiveCount = 2,  // how many mirrors to recommend to each node
   triples: Size = 5,  // how many impossible triples to list
 }
 
@@ -37,6 +38,7 @@ fn simulate_and_report(given: Scenario, options: Options) -> Text {
   sections = [
     report.summary(plan, run),
     report.coordinates(given.names, run),
+    report.recommendations(given, run, options.top),
     report.impossible_triples(given.names, triples.find(run.delays(), options.triples)),
   ]
   sections.join("\n")

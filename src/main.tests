@@ -59,9 +59,36 @@ test "the seed decides the report" with scenarios {
 
 test "an option that's out of range exits with 2" with scenarios {
   with_tool(() => {
-    for option in ["duration=0s", "interval=0s", "timeout=-1s", "threshold=-1ms", "neighbors=0"] {
+    for option in [
+      "duration=0s", "interval=0s", "timeout=-1s", "threshold=-1ms", "neighbors=0", "top=0",
+    ] {
       result = run_command("triangle --{option}")
       expect result.exit_code == 2 and result.stderr.contains("--{option.cut('=').0}")
     }
+  })
+}
+
+test "each node gets its nearest mirrors, apart from one that's cut off" with scenarios {
+  scenario = """
+    node a 0 30 10 5
+    node b 30 0 35 5
+    node c 10 35 0 5
+    node d 5 5 5 0
+    mirrors b c d
+    route d a -
+    route d b -
+    loss 100% d c
+    """
+  with_tool(() => {
+    expect run_command("- --threshold 0s", input: scenario).stdout.contains("""
+      Recommended mirrors
+      node  mirror  predicted ms  actual ms
+      a     c             10.000     10.000
+            b             30.000     30.000
+      b     c             35.000     35.000
+      c     b             35.000     35.000
+      d     (none)
+
+      """)
   })
 }

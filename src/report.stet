@@ -2,6 +2,8 @@
 import decimal
 import time
 import unicode
+import ./mirrors
+import ./scenario { Scenario }
 import ./simulation { Plan, Simulation }
 import ./triples { Findings }
 
@@ -54,6 +56,30 @@ pub fn coordinates(names: [Text], run: Simulation) -> Text {
     :right,
     :right,
   ])
+}
+
+pub fn recommendations(given: Scenario, run: Simulation, limit: Size) -> Text {
+  var rows: List<List<Text>> = [["node", "mirror", "predicted ms", "actual ms"]]
+  for client, name in given.names {
+    picks = mirrors.recommend(run.nodes, given.mirrors, client, limit)
+    if picks.is_empty() { rows.push([name, "(none)"]) }
+    for place, pick in picks {
+      actual = if run.delays().between(client, pick.mirror) is some(delay) {
+        milliseconds(delay)
+      } else {
+        "no route"
+      }
+
+      rows.push([
+        if place == 0 { name } else { "" },
+        given.names[pick.mirror],
+        milliseconds(pick.predicted),
+        actual,
+      ])
+    }
+  }
+
+  "Recommended mirrors\n" + unicode.format_table(rows, [:left, :left, :right, :right])
 }
 
 pub fn impossible_triples(names: [Text], findings: Findings) -> Text {

@@ -4,7 +4,12 @@ import ./delays { Delay, DelayTable }
 import ./network { Change, Percent, Routes, ScheduledChange }
 import ./node { NodeId }
 
-pub data Scenario { names: List<Text>, delays: DelayTable, changes: List<ScheduledChange> }
+pub data Scenario {
+  names: List<Text>,
+  delays: DelayTable,
+  mirrors: Set<NodeId>,
+  changes: List<ScheduledChange>,
+}
 
 // A mistake in the file. `line` is none if no one line is at fault.
 pub data Mistake { line: Int?, message: Text }
@@ -20,10 +25,12 @@ pub fn parse(text: Str) -> Scenario {
   numbers = number_nodes(rows)
   delays = parse_table(rows)
 
-  var changes = List<ScheduledChange>()
+  var mirrors = Set<NodeId>(), changes = List<ScheduledChange>()
   for line in lines {
     match line.words {
       ["node", ..] => {}
+      ["mirrors"] => fail line.mistake("expected the names of the mirrors")
+      ["mirrors", ..] => for name in line.words[1..] { _ = mirrors.add(line.node(name, numbers)) }
       ["at", when, ..] => changes.push(ScheduledChange {
         at: line.time(when),
         change: line.change(line.words[2..], numbers),
@@ -32,7 +39,8 @@ pub fn parse(text: Str) -> Scenario {
     }
   }
 
-  Scenario { names: numbers.keys(), delays, changes }
+  if mirrors.is_empty() { mirrors = Set.of(numbers.values()) }
+  Scenario { names: numbers.keys(), delays, mirrors, changes }
 }
 
 fn split_lines(text: Str) -> List<Line> {
@@ -99,9 +107,7 @@ fn Line.change(self, words: [Str], numbers: Map<Text, NodeId>) -> Change {
     ["route", ..] => fail @mistake("expected `route NODE NODE DELAY`")
     ["loss", share, ..] => :loss(@routes(words[2..], numbers), @percent(share))
     ["duplicate", share, ..] => :duplication(@routes(words[2..], numbers), @percent(share))
-    else => fail @mistake(
-      "expected a `node` line, or a change such as `loss 5%` or `at 10m route a b 80`"
-    )
+    else => fail @mistake("expected `node`, `mirrors`, or a change such as `at 10m loss 5%`")
   }
 }
 

@@ -49,8 +49,16 @@ test "changes are read, even above the table" {
   ]
 }
 
+test "every node is a mirror, unless some are named" {
+  expect parse(two_nodes).mirrors == Set.of([0, 1])
+  expect parse(two_nodes + "mirrors b b").mirrors == Set.of([1])
+  expect parse(two_nodes + "mirrors b\nmirrors a").mirrors == Set.of([0, 1])
+  expect mistake_in(two_nodes + "mirrors") == "3: expected the names of the mirrors"
+  expect mistake_in(two_nodes + "mirrors a c") == "3: there's no node named c"
+}
+
 test "a wrong change is refused" {
-  unknown = "expected a `node` line, or a change such as `loss 5%` or `at 10m route a b 80`"
+  unknown = "expected `node`, `mirrors`, or a change such as `at 10m loss 5%`"
   (line, message) = each(
     ("route a b", "expected `route NODE NODE DELAY`"),
     ("route a a 5", "a route joins two different nodes"),

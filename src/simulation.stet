@@ -6,12 +6,12 @@ import ./node { Node, NodeId }
 import ./scenario { Scenario }
 
 pub type Period = Duration where it > 0s, "has to be more than 0s"
-pub type NeighborCount = Size where it >= 1, "has to be at least 1"
+pub type PositiveCount = Size where it >= 1, "has to be at least 1"
 
 pub data Plan {
   duration: Period,
   interval: Period,
-  neighbors: NeighborCount,
+  neighbors: PositiveCount,
   seed: Int,
   settings: node.Settings,
 }

@@ -1,0 +1,95 @@
+// Recommends mirrors from what the nodes have published. It never sees the true delays.
+import ./node { Node, NodeId }
+import ./space
+
+pub data Recommendation { mirror: NodeId, predicted: Duration }
+
+// Returns none if either node has never measured anything, since its position then means nothing.
+pub fn predict(a: Node, b: Node) -> Duration? {
+  claim (result is none) == (a.replies_counted == 0 or b.replies_counted == 0)
+  claim if result is some(delay) { delay == space.predicted_delay(a.published, b.published) }
+
+  if a.replies_counted == 0 or b.replies_counted == 0 { return none }
+  space.predicted_delay(a.published, b.published)
+}
+
+spec fn is_better(a: Recommendation, b: Recommendation) -> Bool {
+  a.predicted < b.predicted or (a.predicted == b.predicted and a.mirror < b.mirror)
+}
+
+// Returns up to `limit` mirrors for a client, best first.
+pub fn recommend(
+  nodes: [Node],
+  mirrors: Set<NodeId>,
+  client: NodeId,
+  limit: Size,
+) -> List<Recommendation> {
+  require client < nodes.size
+  claim result.size <= limit
+  claim every i in 0..result.size {
+    every j in 0..i { is_better(result[j], result[i]) }
+  }
+
+  claim every pick in result {
+    pick.mirror < nodes.size
+      and mirrors.has(pick.mirror)
+      and pick.mirror != client
+      and predict(nodes[client], nodes[pick.mirror]) == pick.predicted
+  }
+
+  // A mirror that has a prediction is left out only if the list is full of better ones.
+  claim every mirror in 0..nodes.size {
+    if mirrors.has(mirror)
+        and mirror != client
+        and predict(nodes[client], nodes[mirror]) is some(predicted) {
+      result.has(Recommendation { mirror, predicted })
+        or (result.size == limit
+          and every pick in result { is_better(pick, Recommendation { mirror, predicted }) })
+    }
+  }
+
+  var candidates = List<Recommendation>()
+  for mirror in 0..nodes.size {
+    invariant every pick in candidates { pick.mirror < mirror }
+    invariant every done in 0..mirror {
+      if mirrors.has(done)
+          and done != client
+          and predict(nodes[client], nodes[done]) is some(delay) {
+        candidates.has(Recommendation { mirror: done, predicted: delay })
+      }
+    }
+
+    invariant every i in 0..candidates.size {
+      every j in 0..i { candidates[j].mirror < candidates[i].mirror }
+    }
+
+    if mirrors.has(mirror)
+        and mirror != client
+        and predict(nodes[client], nodes[mirror]) is some(predicted) {
+      candidates.push(Recommendation { mirror, predicted })
+    }
+  }
+
+  best(candidates, limit)
+}
+
+fn best(candidates: [Recommendation], limit: Size) -> List<Recommendation> {
+  proved require every i in 0..candidates.size {
+    every j in 0..i { candidates[j].mirror < candidates[i].mirror }
+  }
+
+  claim result.size <= limit
+  claim every i in 0..result.size {
+    every j in 0..i { is_better(result[j], result[i]) }
+  }
+
+  claim every pick in result { candidates.has(pick) }
+  claim every candidate in candidates {
+    result.has(candidate)
+      or (result.size == limit and every pick in result { is_better(pick, candidate) })
+  }
+
+  var ranked = candidates.sorted_by(pick => (pick.predicted, pick.mirror))
+  ranked.truncate(limit)
+  ranked
+}

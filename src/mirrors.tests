@@ -1,0 +1,48 @@
+import random
+import ./node { Reply, Settings }
+import ./spring { Estimate }
+
+// Makes a node for each round trip, which it measures once against a node at the origin. They all
+// move in the same direction, by a sixteenth of it, and rise by as much. So the predicted delay
+// between two of them is an eighth of the longer round trip.
+pub fn nodes_that_measured(round_trips: [Duration?], threshold: Duration = 0s) -> List<Node> {
+  var nodes = List<Node>()
+  for id, round_trip in round_trips {
+    var member = Node.new(id, Settings { timeout: 1h, threshold }, random.new(1))
+    if round_trip is some(time) {
+      ping = member.ping(99, 0s)
+      _ = member.receive(Reply { from: 99, to: id, id: ping.id, estimate: Estimate {} }, time)
+    }
+
+    nodes.push(member)
+  }
+
+  nodes
+}
+
+fn everyone(nodes: [Node]) -> Set<NodeId> { Set.of(nodes.map(member => member.id).reversed()) }
+
+test "the nearest mirror is first, and a tie goes to the lower number" {
+  nodes = nodes_that_measured([80ms, 0ms, 16ms, 40ms, 16ms])
+  expect recommend(nodes, everyone(nodes), 1, 3) == [
+    Recommendation { mirror: 2, predicted: 2ms },
+    Recommendation { mirror: 4, predicted: 2ms },
+    Recommendation { mirror: 3, predicted: 5ms },
+  ]
+}
+
+test "a move that isn't published doesn't affect the order" {
+  nodes = nodes_that_measured([80ms, 0ms, 16ms], threshold: 1s)
+  expect recommend(nodes, everyone(nodes), 1, 9).map(pick => pick.mirror) == [0, 2]
+}
+
+test "a node that never got a reply isn't recommended, and gets no recommendations" {
+  nodes = nodes_that_measured([8ms, none, 800ms])
+  expect recommend(nodes, everyone(nodes), 0, 9).map(pick => pick.mirror) == [2]
+  expect recommend(nodes, everyone(nodes), 1, 9) == []
+}
+
+test "only mirrors are recommended" {
+  nodes = nodes_that_measured([8ms, 8ms, 800ms])
+  expect recommend(nodes, Set.of([0, 2]), 0, 9).map(pick => pick.mirror) == [2]
+}
