@@ -20,6 +20,7 @@ data Options {
   neighbors: PositiveCount = 16,  // how many others each node pings
   seed: Int = 1,  // chooses the neighbors and the losses
   top: PositiveCount = 2,  // how many mirrors to recommend to each node
+  errors: Size = 5,  // how many of the worst predictions to list
   triples: Size = 5,  // how many impossible triples to list
 }
 
@@ -39,6 +40,7 @@ fn simulate_and_report(given: Scenario, options: Options) -> Text {
     report.summary(plan, run),
     report.coordinates(given.names, run),
     report.recommendations(given, run, options.top),
+    report.prediction_errors(given.names, run, options.errors),
     report.impossible_triples(given.names, triples.find(run.delays(), options.triples)),
   ]
   sections.join("\n")

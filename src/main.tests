@@ -92,3 +92,33 @@ test "each node gets its nearest mirrors, apart from one that's cut off" with sc
       """)
   })
 }
+
+test "with a threshold that nobody passes, all predictions are 0 and tie" with scenarios {
+  with_tool(() => {
+    scenario = triangle + "at 59s route b c -"
+    expect run_command("- --threshold 1h --duration 1m", input: scenario).stdout.ends_with("""
+      Recommended mirrors
+      node  mirror  predicted ms  actual ms
+      a     b              0.000     10.000
+            c              0.000     50.000
+      b     a              0.000     10.000
+            c              0.000   no route
+      c     a              0.000     50.000
+            b              0.000   no route
+
+      Prediction errors
+      pairs         count  median ms  90% ms  worst ms
+      pinged            2     10.000  50.000    50.000
+      never pinged      0
+      Left out: 1 pair with no route or no prediction.
+
+      Worst predictions
+      from  to  predicted ms  actual ms
+      a     c          0.000     50.000
+      a     b          0.000     10.000
+
+      Triples that no geometry could fit: 0
+
+      """)
+  })
+}

@@ -2,6 +2,7 @@
 import decimal
 import time
 import unicode
+import ./accuracy { Comparison }
 import ./mirrors
 import ./scenario { Scenario }
 import ./simulation { Plan, Simulation }
@@ -80,6 +81,51 @@ pub fn recommendations(given: Scenario, run: Simulation, limit: Size) -> Text {
   }
 
   "Recommended mirrors\n" + unicode.format_table(rows, [:left, :left, :right, :right])
+}
+
+pub fn prediction_errors(names: [Text], run: Simulation, limit: Size) -> Text {
+  pairs = accuracy.compare(run.nodes, run.delays())
+  rows: List<List<Text>> = [
+    ["pairs", "count", "median ms", "90% ms", "worst ms"],
+    error_row("pinged", pairs.filter(pair => run.have_met(pair.a, pair.b))),
+    error_row("never pinged", pairs.filter(pair => not run.have_met(pair.a, pair.b))),
+  ]
+  var text =
+    "Prediction errors\n" + unicode.format_table(rows, [:left, :right, :right, :right, :right])
+
+  left_out = names.size * (names.size - 1) / 2 - pairs.size
+  if left_out > 0 {
+    text += "Left out: {counted(left_out, "pair", "pairs")} with no route or no prediction.\n"
+  }
+
+  worst = pairs.first_items(limit)
+  if not worst.is_empty() { text += "\n" + worst_predictions(names, worst) }
+  text
+}
+
+fn error_row(label: Str, pairs: [Comparison]) -> List<Text> {
+  errors = accuracy.summarize(pairs) else return [label, "0"]
+  [
+    label,
+    pairs.size.with_commas(),
+    milliseconds(errors.median),
+    milliseconds(errors.ninetieth),
+    milliseconds(errors.worst),
+  ]
+}
+
+fn worst_predictions(names: [Text], pairs: [Comparison]) -> Text {
+  var rows: List<List<Text>> = [["from", "to", "predicted ms", "actual ms"]]
+  for pair in pairs {
+    rows.push([
+      names[pair.a],
+      names[pair.b],
+      milliseconds(pair.predicted),
+      milliseconds(pair.actual),
+    ])
+  }
+
+  "Worst predictions\n" + unicode.format_table(rows, [:left, :left, :right, :right])
 }
 
 pub fn impossible_triples(names: [Text], findings: Findings) -> Text {

@@ -1,0 +1,39 @@
+// Compares what the nodes predict with the true delays.
+import ./delays { DelayTable }
+import ./mirrors
+import ./node { Node, NodeId }
+
+pub data Comparison { a: NodeId, b: NodeId, predicted: Duration, actual: Duration }
+
+pub fn Comparison.error(self) -> Duration { (@predicted - @actual).abs() }
+
+// Returns each pair that has both a route and a prediction, with the largest error first.
+pub fn compare(nodes: [Node], delays: DelayTable) -> List<Comparison> {
+  var pairs = List<Comparison>()
+  for a in 0..nodes.size {
+    for b in a + 1..nodes.size {
+      predicted = mirrors.predict(nodes[a], nodes[b]) else continue
+      actual = delays.between(a, b) else continue
+      pairs.push(Comparison { a, b, predicted, actual })
+    }
+  }
+
+  pairs.sort_by_int(pair => -pair.error().micros())
+  pairs
+}
+
+pub data Errors { median: Duration, ninetieth: Duration, worst: Duration }
+
+// Returns none if there are no pairs.
+pub fn summarize(pairs: [Comparison]) -> Errors? {
+  errors = pairs.map(pair => pair.error()).sorted()
+  worst = try errors.last()
+  Errors { median: percentile(errors, 50), ninetieth: percentile(errors, 90), worst }
+}
+
+// The least error that at least this share of the sorted errors don't exceed.
+fn percentile(errors: [Duration], percent: Int) -> Duration {
+  require not errors.is_empty(), 1 <= percent <= 100
+
+  errors[(errors.size * percent).ceil_div(100) - 1]
+}
