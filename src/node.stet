@@ -28,6 +28,7 @@ pub type Node {
   pub readonly pings_sent: PingId = 0,
   pub readonly replies_counted: Size = 0,
   awaited: Map<PingId, SentPing> = Map(),
+  oldest: PingId = 0,  // No earlier ping is awaited.
   rng: random.Rng,
 
   // Every ping that was sent, in order, and the ping that each counted reply answered.
@@ -80,8 +81,15 @@ pub fn Node.ping(edit self, to: NodeId, now: Duration) -> Ping {
     if now - ping.at <= @settings.timeout { @awaited.has(id) }
   }
 
-  timeout = @settings.timeout
-  @awaited.retain((_, ping) => not is_overdue(ping, now, timeout))
+  // Pings time out in the order that they were sent, so there's no need to look at them all.
+  while @oldest < @pings_sent {
+    if @awaited.get(@oldest) is some(ping) and not is_overdue(ping, now, @settings.timeout) {
+      break
+    }
+
+    _ = @awaited.swap_remove(@oldest)
+    @oldest += 1
+  }
 
   id = @pings_sent
   @awaited[id] = SentPing { to, at: now }

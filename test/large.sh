@@ -1,0 +1,27 @@
+#!/bin/sh
+# Runs the built program, $PROGRAM, on large inputs.
+set -eu
+
+expect_line() {
+  grep -qxF -- "$1" out || { echo "expected '$1', but got: $(head -3 out)"; exit 1; }
+}
+
+# 500 nodes in a line, 1ms apart, except that the route between the two ends takes 1ms too long.
+# Each of the other 498 nodes is then a shortcut.
+awk 'BEGIN {
+  for (a = 0; a < 500; a++) {
+    printf "node n%d", a
+    for (b = 0; b < 500; b++) printf " %d", (a > b ? a - b : b - a)
+    print ""
+  }
+  print "at 1m route n0 n499 500"
+}' > line
+"$PROGRAM" line > out
+expect_line '500 nodes sent 900,000 pings in 30m0s.'
+expect_line 'Replies: 900,000 counted, 0 ignored as repeated or late.'
+expect_line 'Triples that no geometry could fit: 498'
+
+# Each node is waiting for 500,000 replies at once, which mustn't slow down its next ping.
+printf 'node a 0 -\nnode b - 0\n' > cut
+timeout 60 "$PROGRAM" cut --interval 10us --duration 10s > out
+expect_line '2 nodes sent 2,000,000 pings in 10s.'
