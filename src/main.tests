@@ -60,7 +60,8 @@ test "the seed decides the report" with scenarios {
 test "an option that's out of range exits with 2" with scenarios {
   with_tool(() => {
     for option in [
-      "duration=0s", "interval=0s", "timeout=-1s", "threshold=-1ms", "neighbors=0", "top=0",
+      "duration=0s", "duration=1001y", "interval=0s", "timeout=-1s", "threshold=-1ms",
+      "neighbors=0", "top=0",
     ] {
       result = run_command("triangle --{option}")
       expect result.exit_code == 2 and result.stderr.contains("--{option.cut('=').0}")

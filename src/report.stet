@@ -30,7 +30,7 @@ pub fn summary(plan: Plan, run: Simulation) -> Text {
 
 pub fn coordinates(names: [Text], run: Simulation) -> Text {
   var rows: List<List<Text>> = [
-    ["#", "node", "x ms", "y ms", "z ms", "height ms", "confidence", "replies", "published"],
+    ["#", "node", "x ms", "y ms", "z ms", "height ms", "confidence", "replies", "updates"],
   ]
   for node in run.nodes {
     rows.push([

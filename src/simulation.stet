@@ -5,8 +5,11 @@ import ./network { Network }
 import ./node { Node, NodeId }
 import ./scenario { Scenario }
 
-pub type Period = Duration where it > 0s, "has to be more than 0s"
-pub type PositiveCount = Size where it >= 1, "has to be at least 1"
+// The limit leaves the clock room for the messages that arrive after the end.
+const max_period = 1000 * 365 * 24h
+
+pub type Period = Duration where 0s < it <= max_period, "has to be over 0s, and at most 1000y"
+pub type PositiveCount = Int where 1 <= it <= 1 << 56  // A Size, but not 0.
 
 pub data Plan {
   duration: Period,
