@@ -18,3 +18,25 @@
 4. A measurement never makes my prediction for that neighbor worse, and no height is negative.
 5. A triple is reported only if no geometry could fit its delays, and every such triple is counted.
 6. The same file, options and seed give the same report.
+
+## Other rules
+- A node's neighbors are chosen at random from the seed, whether or not it has a route to them. It
+  pings them in turn, and the nodes' turns are spread over the interval.
+- A reply that arrives exactly at the timeout counts. A move of exactly the threshold isn't
+  published. The `updates` column counts how often a node published.
+- A message takes half of its route's round trip, as that was when it was sent. A duplicate trails
+  its original by up to a round trip, and a repeated ping is answered again.
+- Changes at the same time are made in the file's order. A `loss` or `duplicate` for every route
+  replaces the earlier ones for single routes.
+- Pings stop at the end of the run, but messages that are on their way still arrive. A change at or
+  after the end isn't made, and the report says so.
+- Actual delays, errors and triples use the table as it is at the end. A pair with no route is left
+  out of the errors and the triples.
+- Predictions are rounded to the microsecond before they're compared.
+- Recommendations follow the prediction alone, so a mirror whose route is cut can be listed. Its
+  actual delay shows as `no route`. A mirror is never recommended to itself.
+- A pair counts as `pinged` if either end sent the other a ping, even one that was lost.
+- An error is the absolute difference. The median and the 90% are the least errors that those
+  shares of the pairs don't exceed.
+- Triples are listed by how much the detour saves, and then by node number.
+- `--duration`, `--interval` and `--timeout` can be up to 1,000 years, so that the clock can't run out.

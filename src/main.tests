@@ -123,3 +123,25 @@ test "with a threshold that nobody passes, all predictions are 0 and tie" with s
       """)
   })
 }
+
+test "a pair counts as pinged if either end pinged the other" with scenarios {
+  with_tool(() => {
+    // Only a has time for a ping, and it's the only one to get a position.
+    expect run_command("triangle --duration 1ms").stdout.contains("Left out: 3 pairs")
+
+    // One ping each covers two of the three pairs, or all three if they form a ring.
+    even = "node a 0 8 8\nnode b 8 0 8\nnode c 8 8 0"
+    var splits = Set<(Bool, Bool)>()
+    for seed in 1..=12 {
+      report = run_command("- --duration 1s --seed {seed}", input: even).stdout
+      _ = splits.add(
+        (
+          report.contains("\npinged            2") and report.contains("\nnever pinged      1"),
+          report.contains("\npinged            3") and report.contains("\nnever pinged      0"),
+        )
+      )
+    }
+
+    expect splits == Set.of([(true, false), (false, true)])
+  })
+}

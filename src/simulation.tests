@@ -1,3 +1,4 @@
+import ./mirrors
 import ./space
 
 pub const usual = Plan {
@@ -85,4 +86,19 @@ test "nodes predict their delays to those that they never met, despite losses" {
   }
 
   expect strangers > 50
+}
+
+const world: [u8] = embed "../examples/world.txt"
+
+test "in the example, at least 20 of the 24 cities are sent to their nearest mirror" {
+  given = scenario.parse(world.utf8_lossy())
+  done = run(given, Plan { ..usual, duration: 30m, seed: each(1..6) })
+  var right = 0
+  for client in 0..24 {
+    others = given.mirrors.keys().filter(mirror => mirror != client)
+    nearest = others.min_by(mirror => done.delays().between(client, mirror) else 24h)
+    if mirrors.recommend(done.nodes, given.mirrors, client, 1)[0].mirror == nearest { right += 1 }
+  }
+
+  expect right >= 20
 }
