@@ -119,6 +119,7 @@ pub fn Node.receive(edit self, reply: Reply, now: Duration) -> Duration? {
   }
 
   claim if result is none { identical(self, old self) }
+  claim @sent == old @sent
   claim every other: PingId {
     other == reply.id or @awaited.get(other) == (old @awaited).get(other)
   }
