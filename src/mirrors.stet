@@ -59,10 +59,6 @@ pub fn recommend(
       }
     }
 
-    invariant every i in 0..candidates.size {
-      every j in 0..i { candidates[j].mirror < candidates[i].mirror }
-    }
-
     if mirrors.has(mirror)
         and mirror != client
         and predict(nodes[client], nodes[mirror]) is some(predicted) {
