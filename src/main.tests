@@ -1,10 +1,19 @@
 // These tests run the real main on a simulated machine.
 import server/scenarios { CommandResult, run_command }
+import ./simulation { usual }
+import ./space
 
 const triangle = "node a 0 10 50\nnode b 10 0 20.5\nnode c 50 20.5 0\n"
 
 fn with_tool(scene: fn()) {
   scenarios.run(main, autostart: false, files: [("triangle", triangle)], scene)
+}
+
+// Returns the words in each row of the table that has this heading, without the column names.
+fn rows_under(heading: Str, printed: Str) -> List<List<Text>> {
+  (_, some(rest)) = printed.cut_text(heading) else return []
+  lines = rest.cut_text("\n\n").0.lines()
+  lines.last_items(max(lines.size - 2, 0)).map(line => line.words().map(word => copy word))
 }
 
 test "impossible triples are listed" with scenarios {
@@ -144,4 +153,70 @@ test "a pair counts as pinged if either end pinged the other" with scenarios {
 
     expect splits == Set.of([(true, false), (false, true)])
   })
+}
+
+const pair = "node a 0 32\nnode b 32 0\n"
+
+test "the table of coordinates shows a move only once it's past the threshold" with scenarios {
+  with_tool(() => {
+    // The one reply moves a by 2ms, and raises it by as much.
+    expect run_command("- --duration 1ms --threshold 2.001ms", input: pair).stdout.contains("""
+      Published coordinates
+      #  node  x ms  y ms  z ms  height ms  confidence  replies  updates
+      0  a      0.0   0.0   0.0        0.0        0.00        1        0
+      1  b      0.0   0.0   0.0        0.0        0.00        0        0
+
+      """)
+    expect run_command("- --duration 1ms --threshold 1.999ms", input: pair).stdout.contains("""
+      Published coordinates
+      #  node  x ms  y ms  z ms  height ms  confidence  replies  updates
+      0  a     -0.7  -0.4   1.8        2.0        0.00        1        1
+      1  b      0.0   0.0   0.0        0.0        0.00        0        0
+
+      """)
+  })
+}
+
+data Published { coordinate: space.Coordinate = space.origin, updates: Int = 0 }
+
+// The threshold rule, from SPEC.md and NOTES.md.
+fn Published.follow(edit self, working: space.Coordinate, limit: F64) {
+  before = @coordinate
+  gap = working.position - before.position
+  if gap.x.hypot(gap.y).hypot(gap.z) > limit { @coordinate.position = working.position }
+  if (working.height - before.height).abs() > limit { @coordinate.height = working.height }
+  if @coordinate != before { @updates += 1 }
+}
+
+// A node gets at most one reply in each second, so ever longer runs show every move that it makes.
+test "the table of coordinates follows the threshold rule, second by second" with scenarios {
+  limit = each(0.0, 0.7, 3.3, 9.0)
+  lossy = "node a 0 90 150\nnode b 90 0 120\nnode c 150 120 0\nloss 15%\nat 15s route a c 40"
+  given = scenario.parse(lossy)
+  var model = List.filled(3, Published {})
+  with_tool(() => {
+    for seconds in 1..=30 {
+      var expected = List<List<Text>>()
+      for id, member in simulation.run(given, Plan { ..usual, duration: seconds * 1s }).nodes {
+        model[id].follow(member.working.coordinate, limit)
+        Published { coordinate, updates } = model[id]
+        expected.push([
+          "{id}",
+          given.names[id],
+          coordinate.position.x.to_fixed(1),
+          coordinate.position.y.to_fixed(1),
+          coordinate.position.z.to_fixed(1),
+          coordinate.height.to_fixed(1),
+          member.working.confidence.to_fixed(2),
+          "{member.replies_counted}",
+          "{updates}",
+        ])
+      }
+
+      printed = run_command("- --duration {seconds}s --threshold {limit}ms", input: lossy).stdout
+      expect rows_under("Published coordinates", printed) == expected
+    }
+  })
+
+  expect model.all(published => published.updates > 0)
 }
