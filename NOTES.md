@@ -7,6 +7,9 @@
 - **What is predicted for a node that never got a reply?** Nothing. It still sits at its starting
   point, where it would look close to everyone. So it isn't recommended, and gets no
   recommendations.
+- **How fine is a delay?** The clock counts microseconds, so a delay with more than three decimals
+  is rounded up. That never makes an impossible triple out of delays that fit, but it can hide one
+  whose detour saves under 2 microseconds.
 
 ## Rules that must always hold
 1. A reply counts at most once, and only against the ping that caused it. Any other reply changes

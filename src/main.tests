@@ -1,6 +1,6 @@
 // These tests run the real main on a simulated machine.
 import server/scenarios { CommandResult, run_command }
-import ./simulation { usual }
+import ./simulation { grid, usual }
 import ./space
 
 const triangle = "node a 0 10 50\nnode b 10 0 20.5\nnode c 50 20.5 0\n"
@@ -25,6 +25,14 @@ test "impossible triples are listed" with scenarios {
 
       """)
     expect run_command("- --triples 0", input: triangle).stdout.ends_with("could fit: 1\n")
+  })
+}
+
+test "a table that fits has no impossible triples, however fine its delays are" with scenarios {
+  line = "node a 0 10.0004 20.0008\nnode b 10.0004 0 10.0004\nnode c 20.0008 10.0004 0"
+  fitting = each(line, grid())
+  with_tool(() => {
+    expect run_command("- --duration 1s", input: fitting).stdout.ends_with("could fit: 0\n")
   })
 }
 

@@ -3,6 +3,7 @@ import time
 import ./delays { Delay, DelayTable }
 import ./network { Change, Percent, Routes, ScheduledChange }
 import ./node { NodeId }
+import ./space
 
 pub data Scenario {
   names: List<Text>,
@@ -146,8 +147,13 @@ fn Line.delay(self, word: Str) -> Delay? {
   delay
 }
 
+// Rounds up to the microsecond. Rounding to the nearest could shorten both legs of a detour and
+// lengthen the direct route, and so make an impossible triple out of delays that fit.
 fn parse_milliseconds(word: Str) -> Delay? {
   milliseconds = try word.to_float()
   if milliseconds < 0.0 { return none }
-  Delay.of((try (milliseconds * 1000.0).round().to_int()) * 1us)
+
+  // `ceil` wouldn't do, since 2.007 * 1000.0 comes out just over 2007.
+  nearest = try Delay.of((try (milliseconds * 1000.0).round().to_int()) * 1us)
+  Delay.of(if space.to_milliseconds(nearest) < milliseconds { nearest + 1us } else { nearest })
 }

@@ -16,12 +16,25 @@ test parse_milliseconds {
   "0"            => 0s
   "1.5"          => 1500us
   "0.0126"       => 13us
+  "0.0121"       => 13us
+  "0.0001"       => 1us
+  "2.007"        => 2007us  // As floats, 2.007 * 1000 is just over 2007.
+  "1.001"        => 1001us  // This is just under.
   "86400000"     => 24h
   "86400000.001" => none
   "-0.0001"      => none
   "1e300"        => none
   "nan"          => none
   "5ms"          => none
+}
+
+test "a whole number of microseconds is read exactly, and any more is rounded up" (seconds: u16) {
+  for part in 0..1000 {
+    micros = Int(seconds) * 1_000_000 + part * 1001
+    written = "{micros / 1000}.{(micros % 1000).zero_pad(3)}"
+    expect parse_milliseconds(written) == micros * 1us
+    expect parse_milliseconds(written + "0001") == (micros + 1) * 1us
+  }
 }
 
 test mistake_in {
