@@ -1,5 +1,5 @@
 // These tests run the real main on a simulated machine.
-import server/scenarios { CommandResult, run_command }
+import server/scenarios { CommandResult, run_command, start_command }
 import ./simulation { grid, usual }
 import ./space
 
@@ -47,6 +47,20 @@ test "a mistake in the scenario exits with 1, and a missing file with 2" with sc
       == CommandResult { exit_code: 1, stderr: "roundtrips: there are no `node` lines\n" }
     expect run_command("x")
       == CommandResult { exit_code: 2, stderr: "roundtrips: \"x\": no such file or folder\n" }
+  })
+}
+
+test "a scenario that isn't UTF-8 exits with 1, and a lost report with 3" with scenarios {
+  with_tool(() => {
+    expect run_command("-", input: concat(["node ", [0xff], " 0"]))
+      == CommandResult { exit_code: 1, stderr: "roundtrips: the scenario isn't UTF-8\n" }
+
+    tool = start_command("- --duration 1s")
+    tool.close_output()
+    tool.type_text(triangle)
+    tool.close_input()
+    expect tool.wait_for_exit(1m) == 3
+    expect tool.stderr().starts_with("roundtrips: the report is incomplete: ")
   })
 }
 
@@ -227,4 +241,67 @@ test "the table of coordinates follows the threshold rule, second by second" wit
   })
 
   expect model.all(published => published.updates > 0)
+}
+
+test "a reply counts up to --timeout, whether that's short or long" with scenarios {
+  (option, milliseconds) =
+    each(("--timeout 1ms", 1), ("--timeout 40ms", 40), ("", 5000), ("--timeout 2h", 7_200_000))
+  with_tool(() => {
+    command = "- --duration 3s {option}"
+    in_time = run_command(command, input: pair + "route a b {milliseconds}").stdout
+    expect in_time.contains("Replies: 6 counted, 0 ignored")
+
+    late = run_command(command, input: pair + "route a b {milliseconds}.001").stdout
+    expect late.contains("Replies: 0 counted, 6 ignored")
+  })
+}
+
+test "--duration and --interval set the number of pings" with scenarios {
+  (options, line) = each(
+    ("", "2 nodes sent 3,600 pings in 30m0s."),
+    ("--duration 1s --interval 10ms", "2 nodes sent 200 pings in 1s."),
+    ("--duration 48h --interval 1h", "2 nodes sent 96 pings in 48h0m0s."),
+  )
+  with_tool(() => {
+    expect run_command("- {options}", input: pair).stdout.lines()[0] == line
+  })
+}
+
+// The 30 nodes of the grid, with one route so slow that each of the other 28 nodes is a shortcut.
+fn crowd() -> Text { grid() + "route n0 n29 1000\n" }
+
+test "--neighbors limits the pairs that ping" with scenarios {
+  neighbors = each(1, 3, 16, 29, 100)
+  with_tool(() => {
+    printed = run_command("- --duration 40s --neighbors {neighbors}", input: crowd()).stdout
+    pinged = rows_under("Prediction errors", printed)[0][1].to_int() else panic("it's a count")
+
+    // Two nodes may choose each other. With 29 neighbors, they all do.
+    expect 15 * min(neighbors, 29) <= pinged <= min(30 * neighbors, 435)
+  })
+}
+
+test "--top, --errors and --triples each set the length of their own list" with scenarios {
+  (options, mirrors, errors, impossible) = each(
+    ("", 2, 5, 5),
+    ("--top 1 --errors 0 --triples 2", 1, 0, 2),
+    ("--top 3 --errors 2 --triples 0", 3, 2, 0),
+    ("--top 7 --errors 11 --triples 9", 7, 11, 9),
+    ("--top 1000 --errors 1000 --triples 1000", 29, 435, 28),
+  )
+  with_tool(() => {
+    printed = run_command("- --duration 5s {options}", input: crowd()).stdout
+    expect rows_under("Recommended mirrors", printed).size == 30 * mirrors
+    expect rows_under("Worst predictions", printed).size == errors
+    expect rows_under("Triples that no geometry could fit: 28", printed).size == impossible
+    expect printed.contains("could fit: 28\n")
+  })
+}
+
+test "the other options default to 16 neighbors, a threshold of 2ms and seed 1" with scenarios {
+  with_tool(() => {
+    plain = run_command("- --duration 20s", input: crowd())
+    expect plain
+      == run_command("- --duration 20s --neighbors 16 --threshold 2ms --seed 1", input: crowd())
+  })
 }
