@@ -2,6 +2,7 @@
 import cli
 import io
 import system
+import ./mirrors
 import ./node
 import ./report
 import ./scenario { Scenario }
@@ -26,7 +27,26 @@ data Options {
 
 Options is cli.Cli { file as "FILE" }
 
-fn simulate_and_report(given: Scenario, options: Options) -> Text {
+// With no ports, it can't see a clock or a random number, so its arguments decide the report.
+fn simulate_and_report(given: Scenario, options: Options) -> Text uses nothing {
+  // Each option reaches the code that it's for, just as the user gave it.
+  claim before simulation.run(simulated, plan) {
+    identical(simulated, given)
+      and plan.duration == options.duration
+      and plan.interval == options.interval
+      and plan.neighbors == options.neighbors
+      and plan.seed == options.seed
+      and plan.settings.timeout == options.timeout
+      and plan.settings.threshold == options.threshold
+  }
+
+  claim before mirrors.recommend(_, offered, _, limit) {
+    identical(offered, given.mirrors) and limit == options.top
+  }
+
+  claim before report.prediction_errors(_, _, limit) { limit == options.errors }
+  claim before triples.find(_, limit) { limit == options.triples }
+
   plan = Plan {
     duration: options.duration,
     interval: options.interval,
@@ -51,6 +71,17 @@ fn complain(exit_code: u8, message: Str) -> u8 {
 }
 
 fn main() -> u8 {
+  // Nothing changes the options or the scenario on their way to the run, or the report after it.
+  claim before simulate_and_report(used_scenario, used_options) {
+    (last cli.read<Options>(_, _, _, _, _) returned read_options
+        and identical(read_options, used_options))
+      and (last scenario.parse(_) returned parsed and identical(parsed, used_scenario))
+  }
+
+  claim before io.write_stdout(printed) {
+    last simulate_and_report(_, _) returned made and printed == made.bytes
+  }
+
   options = cli.read<Options>("roundtrips") catch e { return cli.report(e) }
   bytes = io.reader_or_stdin(options.file.path()).read_all() catch e { return complain(2, "{e}") }
   text = bytes.utf8() else return complain(1, "the scenario isn't UTF-8")
