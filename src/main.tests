@@ -28,6 +28,25 @@ test "impossible triples are listed" with scenarios {
   })
 }
 
+test "the triple that saves most is first, even by a microsecond" with scenarios {
+  square = """
+    node a 0 10 50 10
+    node b 10 0 10 50.001
+    node c 50 10 0 10
+    node d 10 50.001 10 0
+    """
+  with_tool(() => {
+    expect run_command("- --duration 1s --triples 3", input: square).stdout.ends_with("""
+      Triples that no geometry could fit: 4
+      from  to  via  direct ms  detour ms
+      b     d   a       50.001     20.000
+      b     d   c       50.001     20.000
+      a     c   b       50.000     20.000
+
+      """)
+  })
+}
+
 test "a table that fits has no impossible triples, however fine its delays are" with scenarios {
   line = "node a 0 10.0004 20.0008\nnode b 10.0004 0 10.0004\nnode c 20.0008 10.0004 0"
   fitting = each(line, grid())

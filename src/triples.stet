@@ -1,10 +1,10 @@
 // Finds the triples of nodes whose delays break the triangle inequality. In any geometry, with or
 // without heights, a detour through a third node is at least as long as the direct route.
-import ./delays { DelayTable }
+import ./delays { Delay, DelayTable }
 import ./node { NodeId }
 
 // Going from `from` to `to` by way of `via` is quicker than going directly.
-pub data Triple { from: NodeId, via: NodeId, to: NodeId, direct: Duration, detour: Duration }
+pub data Triple { from: NodeId, via: NodeId, to: NodeId, direct: Delay, detour: Delay }
 
 pub fn Triple.saving(self) -> Duration { @direct - @detour }
 
@@ -33,6 +33,18 @@ spec fn is_true(delays: DelayTable, triple: Triple) -> Bool {
 
 spec fn nodes_of(triple: Triple) -> (Int, Int, Int) { (triple.from, triple.to, triple.via) }
 
+// `a` saves more than `b`, or as much and has the lower node numbers.
+spec fn is_worse(a: Triple, b: Triple) -> Bool {
+  a_saves = a.direct.micros() - a.detour.micros()
+  b_saves = b.direct.micros() - b.detour.micros()
+  a_saves > b_saves or (a_saves == b_saves and nodes_of(a) < nodes_of(b))
+}
+
+// The triple is in the list, or else the list is full of worse ones.
+spec fn is_covered(list: [Triple], limit: Int, triple: Triple) -> Bool {
+  list.has(triple) or (list.size == limit and every held in list { is_worse(held, triple) })
+}
+
 spec fn count_between(delays: DelayTable, from: Int, to: Int) -> Int {
   range_list(0, delays.rows.size).count(via => is_shortcut(delays, from, via, to))
 }
@@ -46,27 +58,35 @@ spec fn count_from(delays: DelayTable, from: Int) -> Int {
 pub fn find(delays: DelayTable, limit: Size) -> Findings {
   claim every triple in result.worst { is_true(delays, triple) }
   claim result.worst.all_distinct(nodes_of)
+  claim every i in 0..result.worst.size {
+    every j in 0..i { is_worse(result.worst[j], result.worst[i]) }
+  }
+
+  claim every other: Triple {
+    if is_true(delays, other) { is_covered(result.worst, limit, other) }
+  }
+
   claim result.count == range_list(0, delays.rows.size).sum(from => count_from(delays, from))
   claim result.worst.size == min(result.count, limit)
 
   var count = 0, kept = Heap<Triple>()  // The mildest one is first.
   for from in 0..delays.nodes() {
-    invariant kept.size == min(count, limit) and kept.items().all_distinct(nodes_of)
-    invariant every held in kept.items() { is_true(delays, held) and held.from < from }
+    invariant has_worst_so_far(kept.items(), delays, limit, from, 0, [])
+
+    // The prover can find this one and the next, but takes far longer.
+    invariant count == range_list(0, from).sum(done => count_from(delays, done))
 
     for to in from + 1..delays.nodes() {
-      invariant kept.size == min(count, limit) and kept.items().all_distinct(nodes_of)
-      invariant every held in kept.items() {
-        is_true(delays, held) and (held.from < from or (held.from == from and held.to < to))
-      }
+      invariant has_worst_so_far(kept.items(), delays, limit, from, to, [])
+
+      // The earlier rows, and this one up to `to`.
+      invariant count
+        == range_list(0, from).sum(done => count_from(delays, done))
+          + range_list(from + 1, to).sum(done => count_between(delays, from, done))
 
       found = shortcuts(delays, from, to)
       for at, triple in found {
-        invariant kept.size == min(count, limit) and kept.items().all_distinct(nodes_of)
-        invariant every held in kept.items() {
-          is_true(delays, held)
-            and (held.from < from or (held.from == from and held.to < to) or found[..at].has(held))
-        }
+        invariant has_worst_so_far(kept.items(), delays, limit, from, to, found[..at])
 
         count += 1
         offer(edit kept, triple, limit)
@@ -77,12 +97,45 @@ pub fn find(delays: DelayTable, limit: Size) -> Findings {
   Findings { count, worst: kept.unordered().sorted_by(rank) }
 }
 
+// `kept` is a heap of the worst triples that the search has seen. Those are the triples of each
+// pair before `from` and `to`, and the ones of that pair that are `done`.
+spec fn has_worst_so_far(
+  kept: [Triple],
+  delays: DelayTable,
+  limit: Int,
+  from: Int,
+  to: Int,
+  done: [Triple],
+) -> Bool {
+  kept.size <= limit
+    and kept.all_distinct(nodes_of)
+    and is_heap(kept, is_milder)
+    and (every held in kept { is_true(delays, held) and is_seen(held, from, to, done) })
+    and every other: Triple {
+      if is_true(delays, other) and is_seen(other, from, to, done) {
+        is_covered(kept, limit, other)
+      }
+    }
+}
+
+spec fn is_seen(triple: Triple, from: Int, to: Int, done: [Triple]) -> Bool {
+  triple.from < from or (triple.from == from and triple.to < to) or done.has(triple)
+}
+
 // Keeps a triple if there's room for it, or if it can take the place of a milder one.
 fn offer(edit kept: Heap<Triple>, triple: Triple, limit: Size) {
   proved require kept.size <= limit and kept.items().all_distinct(nodes_of)
+  proved require is_heap(kept.items(), is_milder)
   proved require every held in kept.items() { nodes_of(held) != nodes_of(triple) }
   claim kept.size == min(old kept.size + 1, limit) and kept.items().all_distinct(nodes_of)
   claim every held in kept.items() { held == triple or (old kept).items().has(held) }
+  claim is_heap(kept.items(), is_milder)
+  claim is_covered(kept.items(), limit, triple)
+  claim every other: Triple {
+    if is_covered((old kept).items(), limit, other) { is_covered(kept.items(), limit, other) }
+  }
+
+  proof heap_root_is_minimum(kept.items(), is_milder)
 
   if kept.size < limit {
     kept.push(triple, is_milder)
@@ -98,12 +151,21 @@ fn shortcuts(delays: DelayTable, from: NodeId, to: NodeId) -> List<Triple> {
   }
 
   claim result.all_distinct(nodes_of)
+  claim every other: Triple {
+    if is_true(delays, other) and other.from == from and other.to == to { result.has(other) }
+  }
+
   claim result.size == count_between(delays, from, to)
 
   var found = List<Triple>()
   direct = delays.between(from, to) else return found
   for via in 0..delays.nodes() {
     invariant every triple in found { triple.via < via }
+    invariant every other: Triple {
+      if is_true(delays, other) and other.from == from and other.to == to and other.via < via {
+        found.has(other)
+      }
+    }
 
     // Both legs are read along a row, which is far quicker than down a column.
     if via != from
