@@ -64,9 +64,27 @@ pub type Node {
         and (@working.coordinate.height - old @published.height).abs()
           > space.to_milliseconds(old @settings.threshold))
   }
+
+  // What's published is never left further behind than the threshold.
+  claim identical(@published.position, @working.coordinate.position)
+    or not (space.distance(@working.coordinate.position, @published.position)
+      > space.to_milliseconds(@settings.threshold))
+  claim identical(@published.height, @working.coordinate.height)
+    or not ((@working.coordinate.height - @published.height).abs()
+      > space.to_milliseconds(@settings.threshold))
+
+  // No change to what's published goes uncounted.
+  claim every method {
+    (@publications == old @publications and identical(@published, old @published))
+      or (@publications == old @publications + 1 and @replies_counted == old @replies_counted + 1)
+  }
+
   claim every method { @id == old @id and @settings == old @settings }
 
 pub fn Node.new(id: NodeId, settings: Settings, rng: random.Rng) -> Node {
+  claim result.id == id and result.settings == settings
+  claim result.pings_sent == 0 and result.replies_counted == 0 and result.publications == 0
+
   Node { id, settings, rng }
 }
 
@@ -100,6 +118,7 @@ pub fn Node.ping(edit self, to: NodeId, now: Duration) -> Ping {
 
 pub fn Node.answer(self, ping: Ping) -> Reply {
   claim result.from == @id and result.to == ping.from and result.id == ping.id
+  claim identical(result.estimate, @working)
 
   Reply { from: @id, to: ping.from, id: ping.id, estimate: @working }
 }
@@ -124,6 +143,18 @@ pub fn Node.receive(edit self, reply: Reply, now: Duration) -> Duration? {
     other == reply.id or @awaited.get(other) == (old @awaited).get(other)
   }
 
+  // The spring is pulled once, by that round trip and that reply's estimate.
+  claim before spring.nudge(own, neighbor, round_trip, _) {
+    identical(own, old @working)
+      and identical(neighbor, reply.estimate)
+      and round_trip == now - (old @sent)[reply.id].at
+  }
+
+  claim spring.nudge.calls.size <= 1
+  claim if result is not none {
+    last spring.nudge returned moved and identical(@working, moved)
+  }
+
   // What has moved past the threshold is published.
   spec limit = space.to_milliseconds((old @settings).threshold)
   claim if result is not none
@@ -135,6 +166,11 @@ pub fn Node.receive(edit self, reply: Reply, now: Duration) -> Duration? {
       and (@working.coordinate.height - old @published.height).abs() > limit {
     identical(@published.height, @working.coordinate.height)
   }
+
+  claim (@publications > old @publications)
+    == (result is not none
+      and (space.distance(@working.coordinate.position, old @published.position) > limit
+        or (@working.coordinate.height - old @published.height).abs() > limit))
 
   ping = try @awaited.get(reply.id)
   if reply.to != @id or reply.from != ping.to { return none }
