@@ -1,4 +1,4 @@
-import ./space { at }
+import ./space { Sample, at }
 
 fn node(id: NodeId, threshold: Duration = 0ms) -> Node {
   Node.new(id, Settings { timeout: 1s, threshold }, random.stream(1, id))
@@ -127,5 +127,33 @@ test "what's published is never further behind than the threshold" (
     gap = working.position - asker.published.position
     expect gap.x.hypot(gap.y).hypot(gap.z) <= F64(threshold) / 10.0 + 1e-9
     expect (working.height - asker.published.height).abs() <= F64(threshold) / 10.0
+  }
+}
+
+// The neighbor may stand exactly where the node does, which generated positions seldom would.
+type Place = same_position | elsewhere(Sample)
+type Percent = u8 where it <= 99
+data Measurement { place: Place, confidence: Percent, micros: u16, scale: Few }
+
+test "no reply makes a node's working prediction for that neighbor worse" (
+  measurements: List<Measurement>,
+  seed: Int,
+) {
+  var asker = Node.new(0, Settings { timeout: 24h, threshold: 2ms }, random.new(seed))
+  for each_one in measurements {
+    neighbor = match each_one.place {
+      :same_position => asker.working.coordinate
+      :elsewhere(sample) => sample.coordinate()
+    }
+
+    estimate = Estimate { coordinate: neighbor, confidence: F64(each_one.confidence) / 100.0 }
+    measured = Int(each_one.micros) * 100.pow(each_one.scale) * 1us  // Up to 18 hours.
+    before = space.predicted_delay(asker.working.coordinate, neighbor)
+    id = asker.ping(1, 0s).id
+    expect asker.receive(Reply { from: 1, to: 0, id, estimate }, measured) == measured
+
+    after = space.predicted_delay(asker.working.coordinate, neighbor)
+    expect min(before, measured) <= after <= max(before, measured)
+    expect asker.working.coordinate.height >= 0.0
   }
 }
