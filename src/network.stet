@@ -43,6 +43,7 @@ pub type Network {
   next_sequence: Size = 0,
   rng: random.Rng,
 }
+  claim is_heap(@in_flight.items(), is_earlier)
 
 // Changes may be in any order. Those at the same time are made in the order given.
 pub fn Network.new(
@@ -67,6 +68,13 @@ pub fn Network.advance(edit self, now: Duration) {
 }
 
 pub fn Network.send(edit self, message: Message, now: Duration) {
+  // It adds at most two copies of the message, unaltered, and neither arrives before it's sent.
+  claim old @in_flight.size <= @in_flight.size <= old @in_flight.size + 2
+  claim every delivery in @in_flight.items() {
+    (identical(delivery.message, message) and delivery.at >= now)
+      or any earlier in (old @in_flight).items() { identical(earlier, delivery) }
+  }
+
   @advance(now)
   (from, to) = match message {
     :ping(ping) => (ping.from, ping.to)
@@ -93,6 +101,18 @@ fn Network.enqueue(edit self, message: Message, at: Duration) {
 
 // Removes and returns the next message to arrive, unless that's after `limit`.
 pub fn Network.deliver(edit self, limit: Duration?) -> Delivery? {
+  claim if result is some(delivery) {
+    is_permutation(@in_flight.items() + [delivery], (old @in_flight).items())
+      and (every other in (old @in_flight).items() { delivery.at <= other.at })
+      and if limit is some(time) { delivery.at <= time }
+  }
+
+  claim if result is none {
+    identical(self, old self)
+      and every waiting in @in_flight.items() { limit is some(time) and waiting.at > time }
+  }
+
+  proof heap_root_is_minimum(@in_flight.items(), is_earlier)
   next = try @in_flight.peek()
   if limit is some(time) and next.at > time { return none }
   @in_flight.pop(is_earlier)

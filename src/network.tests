@@ -8,6 +8,10 @@ fn three_nodes(changes: [ScheduledChange]) -> Network {
 fn at(time: Duration, change: Change) -> ScheduledChange { ScheduledChange { at: time, change } }
 fn ping(from: NodeId, to: NodeId, id: Size = 0) -> Message { :ping(Ping { from, to, id }) }
 
+fn reply(from: NodeId, to: NodeId) -> Message {
+  :reply(Reply { from, to, id: 0, estimate: Estimate {} })
+}
+
 fn Network.arrivals(edit self) -> List<Duration> {
   var times = List<Duration>()
   while @deliver(none) is some(delivery) { times.push(delivery.at) }
@@ -64,4 +68,40 @@ test "a copy trails its original by up to a round trip" {
   network.send(ping(0, 1), 0s)
   times = network.arrivals()
   expect times.size == 2 and times[0] == 5ms and times[1] <= 15ms
+}
+
+test "copies are spread over the whole round trip" {
+  var network = three_nodes([at(0s, :route(0, 1, 10us)), at(0s, :duplication(:all, 100.0))])
+  var lags = Set<Duration>()
+  for _ in 0..500 {
+    network.send(ping(0, 1), 0s)
+    [original, repeat] = network.arrivals() else panic("every message is doubled")
+    _ = lags.add(repeat - original)
+  }
+
+  expect lags == Set.of(List.filled_by(11, micros => micros * 1us))
+}
+
+test "pings and replies are lost and doubled at the rates given, in both directions" {
+  message = each(ping(0, 1), ping(1, 0), reply(0, 1), reply(1, 0))
+  (change, low, high) = each(
+    (Change.loss(:all, 2.0), 9750, 9850),
+    (:loss(:between(0, 1), 100.0), 0, 0),
+    (:duplication(:all, 1.0), 10_065, 10_135),
+    (:duplication(:between(1, 0), 30.0), 12_850, 13_150),
+    (:duplication(:between(1, 2), 100.0), 10_000, 10_000),
+  )
+  var network = three_nodes([at(0s, change)])
+  for _ in 0..10_000 { network.send(message, 0s) }
+  expect low <= network.arrivals().size <= high
+}
+
+test "a duplicate for every route replaces the earlier ones, and leaves the losses alone" {
+  var network = three_nodes([
+    at(0s, :duplication(:between(0, 1), 100.0)),
+    at(0s, :loss(:between(0, 2), 100.0)),
+    at(1s, :duplication(:all, 0.0)),
+  ])
+  expect network.flood(0, 1, 0s) == 2000
+  expect network.flood(0, 1, 1s) == 1000 and network.flood(0, 2, 1s) == 0
 }
