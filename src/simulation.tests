@@ -1,4 +1,5 @@
 import ./mirrors
+import ./network { Message }
 import ./space
 
 pub const usual = Plan {
@@ -101,4 +102,130 @@ test "in the example, at least 20 of the 24 cities are sent to their nearest mir
   }
 
   expect right >= 20
+}
+
+test "each node has as many different neighbors as were asked for, and anyone may be chosen" {
+  (count, neighbors) = (each(1, 2, 5, 60), each(1, 3, 20, 100))
+  var chosen = Set<NodeId>()
+  for seed in 1..=20 {
+    for id, choices in choose_neighbors(count, Plan { ..usual, neighbors, seed }) {
+      expect choices.size == min(neighbors, count - 1) and Set.of(choices).size == choices.size
+      expect not choices.has(id)
+      chosen.extend(choices)
+    }
+  }
+
+  expect chosen.size == if count == 1 { 0 } else { count }
+}
+
+test "the seed chooses the losses, which don't affect who the neighbors are" {
+  lossy = scenario.parse(pair + "loss 50%")
+  counts = [1, 2, 3, -1, -2].map(seed => run(lossy, Plan { ..usual, seed }).counted())
+  expect Set.of(counts).size > 2
+
+  plan = Plan { ..usual, duration: 5s, neighbors: 3 }
+  expect run(scenario.parse(grid() + "loss 100%"), plan).contacts
+    == run(scenario.parse(grid()), plan).contacts
+}
+
+// A slow model of a run of four nodes, written from NOTES.md. It has its own network and clock, and
+// shares only the nodes and their choice of neighbors with the real one. Times are in milliseconds,
+// and so small that pings, arrivals, changes and timeouts often fall together.
+type Four = u8 where it <= 3
+type Short = u8 where it <= 15
+data Reroute { at: u8, a: Four, b: Four, half_trip: Short? }
+data Flight { arrives: Int, message: Message }
+
+data Model {
+  reroutes: List<Reroute>,
+  end: Int,
+  nodes: List<Node>,
+  flights: List<Flight> = [],
+  contacts: Set<(NodeId, NodeId)> = Set(),
+  ignored: Int = 0,
+}
+
+// Every route starts with a round trip of 4ms.
+fn Model.half_trip(self, a: NodeId, b: NodeId, now: Int) -> Int? {
+  var half: Int? = 2, since = 0
+  for change in @reroutes {
+    is_this_route = (change.a == a and change.b == b) or (change.a == b and change.b == a)
+    if is_this_route and since <= change.at <= now and change.at < @end {
+      half = change.half_trip.map(time => Int(time))
+      since = change.at
+    }
+  }
+
+  half
+}
+
+fn Model.send(edit self, from: NodeId, to: NodeId, message: Message, now: Int) {
+  if @half_trip(from, to, now) is some(half) {
+    @flights.push(Flight { arrives: now + half, message })
+  }
+}
+
+fn Model.hand_over(edit self, now: Int) {
+  while @flights.find_where(flight => flight.arrives == now) is some(first) {
+    match @flights.remove(first).message {
+      :ping(ping) => @send(ping.to, ping.from, :reply(@nodes[ping.to].answer(ping)), now)
+      :reply(reply) => if @nodes[reply.to].receive(reply, now * 1ms) is none { @ignored += 1 }
+    }
+  }
+}
+
+fn Model.play(edit self, neighbors: [List<NodeId>], gap: Int) {
+  for now in 0..@end + 40 {  // That leaves time for the slowest round trip.
+    @hand_over(now)
+    if now < @end and now % gap == 0 {
+      (round, from) = (now / gap / 4, now / gap % 4)
+      to = neighbors[from][round % neighbors[from].size]
+      _ = @contacts.add((from, to))
+      @send(from, to, :ping(@nodes[from].ping(to, now * 1ms)), now)
+      @hand_over(now)
+    }
+  }
+}
+
+test "a run agrees with a model that steps through each millisecond" (
+  changes: List<Reroute>,
+  duration: u8,
+  gap: Four,
+  neighbors: Four,
+  timeout: Short,
+  seed: Int,
+) {
+  reroutes = changes.filter(change => change.a != change.b)
+  var text = "node 0 0 4 4 4\nnode 1 4 0 4 4\nnode 2 4 4 0 4\nnode 3 4 4 4 0\n"
+  for change in reroutes {
+    delay = if change.half_trip is some(half) { "{half * 2}" } else { "-" }
+    text += "at {change.at}ms route {change.a} {change.b} {delay}\n"
+  }
+
+  end = Int(duration) + 1
+  plan = Plan {
+    duration: end * 1ms,
+    interval: (Int(gap) + 1) * 4ms,
+    neighbors: Int(neighbors) + 1,
+    seed,
+    settings: node.Settings { timeout: (Int(timeout) + 1) * 2ms, threshold: 500us },
+  }
+
+  nodes = List.filled_by(4, id => Node.new(id, plan.settings, random.stream(seed, 2 + id)))
+  var model = Model { reroutes, end, nodes }
+  model.play(choose_neighbors(4, plan), gap + 1)
+
+  done = run(scenario.parse(text), plan)
+  expect done.replies_ignored == model.ignored
+  expect done.changes_after_end == reroutes.count(change => change.at >= end)
+  for a, modeled in model.nodes {
+    actual = done.nodes[a]
+    expect actual.working == modeled.working and actual.published == modeled.published
+    expect actual.pings_sent == modeled.pings_sent
+      and actual.replies_counted == modeled.replies_counted
+    for b in 0..a {
+      expect done.delays().between(a, b) == model.half_trip(a, b, end).map(half => half * 2ms)
+      expect done.have_met(a, b) == (model.contacts.has((a, b)) or model.contacts.has((b, a)))
+    }
+  }
 }
