@@ -22,3 +22,33 @@ test summary_of {
   [4, -9, 1]                        => Errors { median: 4ms, ninetieth: 9ms, worst: 9ms }
   [10, 9, 8, 7, 6, -5, -4, 3, 2, 1] => Errors { median: 5ms, ninetieth: 9ms, worst: 10ms }
 }
+
+test "errors that are a microsecond apart are in order, and equal ones go by node number" {
+  nodes = nodes_that_measured([0ms, 0ms, 0ms])  // They predict no delay at all.
+  var delays = table_of([[], [5], [5, 5]])
+  delays.set(1, 2, 5001us)
+  expect compare(nodes, delays).map(pair => (pair.a, pair.b)) == [(1, 2), (0, 1), (0, 2)]
+}
+
+// The definition in NOTES.md, with no sorting and no rounding.
+fn least_not_exceeded(errors: [Int], percent: Int) -> Int? {
+  errors.filter(bound => errors.count(error => error <= bound) * 100 >= errors.size * percent).min()
+}
+
+fn expect_defined_summary(signed: List<Int>) {
+  errors = signed.map(error => error.abs())
+  summary = summary_of(signed)
+  expect summary?.median.ms() == least_not_exceeded(errors, 50)
+  expect summary?.ninetieth.ms() == least_not_exceeded(errors, 90)
+  expect summary?.worst.ms() == errors.max()
+}
+
+test "the statistics follow their definitions" (errors: List<i8>) {
+  expect_defined_summary(errors.map(error => Int(error)))
+}
+
+test "the statistics follow their definitions for every count up to 120" {
+  for count in 0..=120 {
+    expect_defined_summary(List.filled_by(count, at => count - at))
+  }
+}

@@ -196,6 +196,47 @@ test "a pair counts as pinged if either end pinged the other" with scenarios {
   })
 }
 
+test "the replies that were counted and ignored are totaled" with scenarios {
+  with_tool(() => {
+    // Each ping between a and b gets four replies, and c is cut off.
+    scenario = triangle + "duplicate 100%\nloss 100% a c\nroute b c -"
+    printed = run_command("- --duration 20m", input: scenario).stdout
+    expect printed.starts_with("""
+      3 nodes sent 3,600 pings in 20m0s.
+      Replies: 1,200 counted, 3,600 ignored as repeated or late.
+
+      """)
+    expect rows_under("Published coordinates", printed).map(row => row[7]) == ["600", "600", "0"]
+  })
+}
+
+test "each column of the errors has its own statistic" with scenarios {
+  // Nothing is published, so the errors are the delays, which are 1ms to 10ms.
+  scenario = """
+    node a 0 1 2 3 4
+    node b 1 0 5 6 7
+    node c 2 5 0 8 9
+    node d 3 6 8 0 10
+    node e 4 7 9 10 0
+    """
+  with_tool(() => {
+    expect run_command("- --threshold 1h --duration 4s --errors 3", input: scenario).stdout
+      .contains("""
+        Prediction errors
+        pairs         count  median ms  90% ms  worst ms
+        pinged           10      5.000   9.000    10.000
+        never pinged      0
+
+        Worst predictions
+        from  to  predicted ms  actual ms
+        d     e          0.000     10.000
+        c     e          0.000      9.000
+        c     d          0.000      8.000
+
+        """)
+  })
+}
+
 const pair = "node a 0 32\nnode b 32 0\n"
 
 test "the table of coordinates shows a move only once it's past the threshold" with scenarios {
@@ -322,5 +363,60 @@ test "the other options default to 16 neighbors, a threshold of 2ms and seed 1" 
     plain = run_command("- --duration 20s", input: crowd())
     expect plain
       == run_command("- --duration 20s --neighbors 16 --threshold 2ms --seed 1", input: crowd())
+  })
+}
+
+const world: [u8] = embed "../examples/world.txt"
+
+fn number(cell: Str) -> F64 { cell.to_float() else panic("{cell} is a number") }
+
+// Works out a prediction as a reader would, from two rows of the table of coordinates.
+fn predicted_by(a: [Text], b: [Text]) -> F64 {
+  [x, y, z] = [2, 3, 4].map(column => number(a[column]) - number(b[column])) else panic("3 axes")
+  x.hypot(y).hypot(z) + number(a[5]) + number(b[5])
+}
+
+test "the printed recommendations follow from the printed coordinates" with scenarios {
+  given = scenario.parse(world.utf8_lossy())
+  threshold = each("0s", "20ms")
+  with_tool(() => {
+    printed = run_command("- --duration 2m --top 6 --threshold {threshold}", input: world).stdout
+    coordinates = rows_under("Published coordinates", printed)
+    var lists = List<List<(Int, F64)>>()  // Each client's mirrors, and their predictions.
+    for row in rows_under("Recommended mirrors", printed) {
+      [name, predicted, actual] = row.last_items(3) else panic("a row has a mirror")
+      if row.size == 4 {
+        expect row[0] == given.names[lists.size]
+        lists.push([])
+      }
+
+      client = lists.size - 1
+      mirror = given.names.find(name) else panic("{name} is a node")
+      expect number(actual) == given.delays.between(client, mirror).map(space.to_milliseconds)
+
+      // Eight numbers that are each rounded by up to 0.05ms can add up to 0.274ms.
+      expect (number(predicted) - predicted_by(coordinates[client], coordinates[mirror])).abs()
+        < 0.275
+      lists[client].push((mirror, number(predicted)))
+    }
+
+    expect lists.size == 24
+    for client, list in lists {
+      expect list == list.sorted_by(((mirror, predicted)) => (predicted, mirror))
+      expect list.map(pick => pick.0).sorted()
+        == [1, 5, 8, 13, 20, 22].filter(mirror => mirror != client)
+    }
+  })
+}
+
+test "the example ends as README.md says" with scenarios {
+  with_tool(() => {
+    expect run_command("-", input: world).stdout.ends_with("""
+      Triples that no geometry could fit: 2
+      from   to     via        direct ms  detour ms
+      seoul  tokyo  singapore    190.000    146.000
+      seoul  tokyo  mumbai       190.000    189.000
+
+      """)
   })
 }
