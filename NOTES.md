@@ -3,7 +3,8 @@
 - **Does the threshold cover the height?** SPEC.md only speaks of the position. The height is
   published by the same rule, but separately, so a change of height never republishes the position.
 - **Which positions do predictions use?** Recommendations and the reported errors use the published
-  ones, since that's all that a client could look up. The springs use the working ones.
+  ones, since that's all that a client could look up. The springs use the working ones, so rule
+  4 is about those. A published prediction lags, and can get worse when it catches up.
 - **What is predicted for a node that never got a reply?** Nothing. It still sits at its starting
   point, where it would look close to everyone. So it isn't recommended, and gets no
   recommendations.
@@ -20,6 +21,7 @@
    threshold, and then it does change.
 4. A measurement never makes my prediction for that neighbor worse, and no height is negative.
 5. A triple is reported only if no geometry could fit its delays, and every such triple is counted.
+   A listed triple has the table's delays, is listed once, and is worse than any that's left out.
 6. The same file, options and seed give the same report.
 
 ## Other rules
@@ -41,5 +43,6 @@
 - A pair counts as `pinged` if either end sent the other a ping, even one that was lost.
 - An error is the absolute difference. The median and the 90% are the least errors that those
   shares of the pairs don't exceed.
+- The worst predictions are listed by error, and then by node number.
 - Triples are listed by how much the detour saves, and then by node number.
 - `--duration`, `--interval` and `--timeout` can be up to 1,000 years, so that the clock can't run out.

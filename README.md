@@ -42,23 +42,46 @@ can be up to a day. The search for triples takes most of the time on a large tab
 about a second, and 2,000 with random delays take about 20 seconds and 240 MB.
 
 ## What's proved
-- A node counts a reply at most once, only if it has the number of a ping that the node sent to
-  the replier, and times it from that ping. It does count one that answers an awaited ping in time.
-  Any other reply changes nothing in the node.
-- A node's published position or height changes only when the working one is further from it than
-  the threshold. A counted reply that takes it that far publishes it.
-- A node's recommendations are other nodes that are mirrors, in order of predicted delay and then
-  of node number. A mirror that has a prediction is left out only if the list is full of better ones.
-- In each listed triple the detour is quicker than the direct route, and the count of such triples
-  is exact.
+- **Replies.** A node counts a reply at most once, only if it has the number of a ping that the node
+  sent to the replier, and times it from that ping. It does count one that answers an awaited ping
+  in time, and pulls its spring once, by that time and that reply's coordinates. Any other reply
+  changes nothing in the node. The node takes the current time on trust from the simulation.
+- **Publishing.** A node's published position or height changes only when the working one is further
+  from it than the threshold, and is never left that far behind. Its count of updates goes up by one
+  for each reply that takes either past the threshold, and at no other time. Working out a distance
+  is only tested.
+- **Recommendations.** A node's recommendations are other nodes that are mirrors, in order of
+  predicted delay and then of node number. A mirror that has a prediction is left out only if the
+  list is full of better ones. Predictions come from the published coordinates, by arithmetic
+  that's only tested.
+- **Triples.** In each listed triple the detour is quicker than the direct route, and both delays
+  are the table's. None is listed twice. They're in order of how much they save and then of node
+  number, and one is left out only if the list is full of worse ones. The count of all such triples
+  is exact. That the table is the one in your file, with its changes made, is only tested.
+- **The network.** Sending a message queues at most two unaltered copies, and neither is due before
+  it was sent. Each delivery takes one of the earliest off the queue. How long a message takes, and
+  whether it's lost or doubled, is only tested.
+- **Options.** The command hands the scenario and each option unchanged to the simulation or the
+  list that it's for, and writes the resulting report unchanged. What the
+  simulation and the list of errors then do with their options is only tested.
+
+The compiler also checks that the simulation and the report can't read a clock or any random number
+that doesn't come from the seed. So the same file, options and seed give the same report.
+
+The proofs stop short of the printed text, and don't say that a run finishes or never panics.
 
 ## What's only tested
-- The arithmetic of distances and predicted delays, which those proofs take as given.
-- The springs: a measurement never makes the prediction for that neighbor worse, and nodes converge
-  on a table that fits and follow route changes. Springs don't promise the best fit, least of all
-  with few neighbors.
-- The network and the loop that drives the nodes, and that a seed repeats its report.
-- That the listed triples are the worst ones, the error statistics, reading the scenario, and all
-  that's printed.
+- Distances and predicted delays, against whole-number arithmetic.
+- The springs: a measurement never makes a node's working prediction for that neighbor worse, and
+  nodes converge on a table that fits and follow route changes. Springs don't promise the best fit,
+  least of all with few neighbors.
+- The loop that drives the nodes, against a slow model with route changes and timeouts. Losses,
+  duplicates and the choice of neighbors have their own tests.
+- Reading the scenario, and that rounding its delays makes no impossible triples.
+- The errors and their statistics.
+- All that's printed. The table of coordinates is compared with a model of the threshold rule, and
+  the recommendations with that table.
 
-That a height is never negative, and that a confidence is from 0 to 0.99, are checked at run time.
+## What's checked at run time
+That a height is never negative, that a confidence is from 0 to 0.99, and that a prediction isn't
+too large for the clock.
