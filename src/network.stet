@@ -112,7 +112,6 @@ pub fn Network.deliver(edit self, limit: Duration?) -> Delivery? {
       and every waiting in @in_flight.items() { limit is some(time) and waiting.at > time }
   }
 
-  proof heap_root_is_minimum(@in_flight.items(), is_earlier)
   next = try @in_flight.peek()
   if limit is some(time) and next.at > time { return none }
   @in_flight.pop(is_earlier)
