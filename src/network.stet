@@ -75,6 +75,13 @@ pub fn Network.send(edit self, message: Message, now: Duration) {
       or any earlier in (old @in_flight).items() { identical(earlier, delivery) }
   }
 
+  // No other message is dropped or copied.
+  claim every other: Delivery {
+    if not identical(other.message, message) {
+      @in_flight.items().count_of(other) == (old @in_flight).items().count_of(other)
+    }
+  }
+
   @advance(now)
   (from, to) = match message {
     :ping(ping) => (ping.from, ping.to)
