@@ -144,6 +144,20 @@ test "each node gets its nearest mirrors, apart from one that's cut off" with sc
   })
 }
 
+test "each corner of a square gets the two corners beside it" with scenarios {
+  square = """
+    node a 0 100 141.421 100
+    node b 100 0 100 141.421
+    node c 141.421 100 0 100
+    node d 100 141.421 100 0
+    """
+  with_tool(() => {
+    rows = rows_under("Recommended mirrors", run_command("- --seed 6", input: square).stdout)
+    expect rows.size == 8
+    for row in rows { expect row.last() == "100.000" }
+  })
+}
+
 test "with a threshold that nobody passes, all predictions are 0 and tie" with scenarios {
   with_tool(() => {
     scenario = triangle + "at 59s route b c -"
