@@ -1,3 +1,4 @@
+import vectors { vec3 }
 import ./mirrors
 import ./network { Message }
 import ./space
@@ -20,20 +21,27 @@ fn Simulation.error(self, a: NodeId, b: NodeId) -> Duration {
   (space.predicted_delay(@nodes[a].published, @nodes[b].published) - actual).abs()
 }
 
-// A table that fits exactly: 30 nodes on a grid of 20ms squares, with access delays of up to 12ms.
-pub fn grid() -> Text {
+// Writes a scenario's table, given the milliseconds between each two nodes.
+fn table_by(count: Size, delay: fn(NodeId, NodeId) -> F64) -> Text {
   var text = ""
-  for a in 0..30 {
+  for a in 0..count {
     text += "node n{a}"
-    for b in 0..30 {
-      across = 20.0 * F64(a % 6 - b % 6).hypot(F64(a / 6 - b / 6))
-      text += if a == b { " 0" } else { " {across + F64(a % 5 * 3 + b % 5 * 3)}" }
+    for b in 0..count {
+      text += if a == b { " 0" } else { " {delay(a, b)}" }
     }
 
     text += "\n"
   }
 
   text
+}
+
+// A table that fits exactly: 30 nodes on a grid of 20ms squares, with access delays of up to 12ms.
+pub fn grid() -> Text {
+  table_by(30, (a, b) => {
+    across = 20.0 * F64(a % 6 - b % 6).hypot(F64(a / 6 - b / 6))
+    across + F64(a % 5 * 3 + b % 5 * 3)
+  })
 }
 
 test "on a perfect network, every ping is answered" {
@@ -87,6 +95,30 @@ test "nodes predict their delays to those that they never met, despite losses" {
   }
 
   expect strangers > 50
+}
+
+// Each shape is a choice of the corners of a 100ms cube, whose bits are their x, y and z.
+test "a few nodes learn a table that fits to within 5ms, from each of 40 seeds" {
+  corners: List<Int> = each([0, 1, 3, 2], [0, 1, 2, 4], [0, 1, 2, 3, 4], [0, 1, 2, 3, 4, 5, 6, 7])
+  points = corners.map(bits => vec3(F64(bits % 2), F64(bits / 2 % 2), F64(bits / 4)).scale(100.0))
+  given = scenario.parse(table_by(points.size, (a, b) => space.distance(points[a], points[b])))
+  for seed in 1..=40 {
+    done = run(given, Plan { ..usual, duration: 30m, seed })
+    for a in 0..points.size {
+      for b in 0..a { expect done.error(a, b) < 5ms }
+    }
+  }
+}
+
+// A spring acts along the line between its ends, so nodes that start out in a plane stay in it.
+test "four nodes spread out in all three dimensions" (delay: u8, neighbors: Four, seed: Int) {
+  side = F64(delay) + 1.0
+  given = scenario.parse(table_by(4, (_, _) => side))
+  done = run(given, Plan { ..usual, duration: 3s, neighbors: Int(neighbors) + 1, seed })
+  [a, b, c, d] = done.nodes.map(each_node => each_node.published.position) else panic("4 nodes")
+
+  // In a plane, rounding leaves a volume of about 1e-19. Out of one, it's about 1e-3.
+  expect (b - a).cross(c - a).dot(d - a).abs() / side.powi(3) > 1e-14
 }
 
 const world: [u8] = embed "../examples/world.txt"
