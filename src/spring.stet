@@ -16,8 +16,8 @@ pub type Confidence = F64 where 0.0 <= it <= max_confidence
 // Where a node believes that it is, and how well that has predicted its recent measurements.
 pub data Estimate { coordinate: Coordinate = space.origin, confidence: Confidence = 0.0 }
 
-// Returns a node's estimate after it has measured a round trip to a neighbor. If the two are at the
-// same position, the node moves along `escape`, which has a length of 1.
+// Returns a node's estimate after it has measured a round trip to a neighbor. `escape` is a random
+// direction, for the node's first move, and for when the two are at the same position.
 pub fn nudge(own: Estimate, neighbor: Estimate, measured: Duration, escape: Position) -> Estimate {
   predicted = space.path_length(own.coordinate, neighbor.coordinate)
   actual = space.to_milliseconds(measured)
@@ -43,10 +43,19 @@ fn agreement(predicted: F64, actual: F64) -> F64 {
 // Moves `own` away from `other` by `push`, or toward it if that's negative. The position and the
 // height take half each. A pull stops at the other's position, and at a height of 0.
 fn pushed(own: Coordinate, other: Position, push: F64, escape: Position) -> Coordinate {
-  away = (own.position - other).normalize() else escape
-  step = max(push / 2.0, -space.distance(own.position, other))
-  Coordinate {
-    position: own.position + away.scale(step),
-    height: max(own.height + push / 2.0, 0.0),
+  gap = space.distance(own.position, other)
+  step = max(push / 2.0, -gap)
+
+  // All nodes start at the origin. If they left it straight toward or away from each other, they
+  // could all be on one line, or in one plane, and no spring would lead out of it. So a node's
+  // first move swerves, though it ends just as far from `other`.
+  position = if own.position == space.origin.position {
+    away = (own.position + escape.scale(step.abs()) - other).normalize() else escape
+    other + away.scale(gap + step)
+  } else {
+    away = (own.position - other).normalize() else escape
+    own.position + away.scale(step)
   }
+
+  Coordinate { position, height: max(own.height + push / 2.0, 0.0) }
 }

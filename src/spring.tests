@@ -16,6 +16,14 @@ test "nodes at the same position come apart" {
   expect nudge(Estimate {}, Estimate {}, 32ms, east).coordinate == at(2.0, 0.0, 2.0)
 }
 
+test "a first move swerves, and ends as far from the neighbor as a straight one would" {
+  neighbor = unsure(at(0.0, 40.0))
+  (measured, gap) = each((72ms, 42.0), (8ms, 38.0))
+  moved = nudge(Estimate {}, neighbor, measured, east).coordinate.position
+  expect moved.x.is_near(2.0, 0.11)
+  expect space.distance(moved, neighbor.coordinate.position).is_near(gap, 1e-9)
+}
+
 test "a pull stops at the neighbor's position and at a height of 0" {
   expect nudge(unsure(at(1.0, 0.0, 1.0)), unsure(at(0.0, 0.0, 500.0)), 0ms, east).coordinate
     == space.origin
