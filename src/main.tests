@@ -341,6 +341,13 @@ test "--duration and --interval set the number of pings" with scenarios {
   })
 }
 
+test "half of the nodes ping in half of a short interval" with scenarios {
+  with_tool(() => {
+    expect run_command("- --interval 20us --duration 10us", input: grid()).stdout.lines()[0]
+      == "30 nodes sent 15 pings in 10µs."
+  })
+}
+
 // The 30 nodes of the grid, with one route so slow that each of the other 28 nodes is a shortcut.
 fn crowd() -> Text { grid() + "route n0 n29 1000\n" }
 
