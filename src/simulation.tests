@@ -55,6 +55,18 @@ test "pings stop at the end, but their replies still arrive" {
   expect done.sent() == 3 and done.counted() == 3
 }
 
+test "the nodes ping at an even rate, however the interval divides among them" (
+  nodes: Short,
+  interval: u8,
+  duration: u8,
+) {
+  (count, period, end) = (Int(nodes) + 2, Int(interval) + 1, Int(duration) + 1)
+  unit = each(1us, 1000 * 24h)  // The second is near the limit on --interval.
+  given = scenario.parse(table_by(count, (_, _) => 1.0))
+  done = run(given, Plan { ..usual, interval: period * unit, duration: end * unit })
+  expect done.sent() == (count * end).ceil_div(period)
+}
+
 test "when every message is doubled, one of each four replies counts" {
   done = run(scenario.parse(pair + "duplicate 100%"), Plan { ..usual, interval: 7ms, duration: 7s })
   expect done.sent() == 2000 and done.counted() == 2000 and done.replies_ignored == 6000
