@@ -52,9 +52,10 @@ pub fn run(scenario: Scenario, plan: Plan) -> Simulation {
     changes_after_end: scenario.changes.size - changes.size,
   }
 
+  turns = List.filled_by(count, id => turn_within(plan.interval, id, count))
   for round in 0..plan.duration.micros().ceil_div(plan.interval.micros()) {
     for id, choices in neighbors {
-      now = plan.interval * round + plan.interval / count * id
+      now = plan.interval * round + turns[id]
       if now < plan.duration and not choices.is_empty() {
         simulation.deliver(now)
         simulation.ping(id, choices[round % choices.size], now)
@@ -65,6 +66,13 @@ pub fn run(scenario: Scenario, plan: Plan) -> Simulation {
   simulation.deliver(none)
   simulation.network.advance(plan.duration)
   simulation
+}
+
+// How far into each interval a node pings. Dividing first would bunch the turns at the start.
+fn turn_within(interval: Period, id: NodeId, count: Size) -> Duration {
+  require id < count
+
+  (interval.micros().mul_div(id, count, :floor) else never) * 1us
 }
 
 fn choose_neighbors(count: Size, plan: Plan) -> List<List<NodeId>> {
