@@ -82,6 +82,8 @@ fn main() -> u8 {
     last simulate_and_report(_, _) returned made and printed == made.bytes
   }
 
+  claim after simulate_and_report(_, _) returned _ { io.write_stdout called }
+
   options = cli.read<Options>("roundtrips") catch e { return cli.report(e) }
   bytes = io.reader_or_stdin(options.file.path()).read_all() catch e { return complain(2, "{e}") }
   text = bytes.utf8() else return complain(1, "the scenario isn't UTF-8")
