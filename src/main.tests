@@ -273,6 +273,14 @@ test "the table of coordinates shows a move only once it's past the threshold" w
   })
 }
 
+test "a move of exactly the default threshold isn't published" with scenarios {
+  with_tool(() => {
+    printed = run_command("- --duration 1ms --seed {each(3, 30)}", input: pair).stdout
+    expect rows_under("Published coordinates", printed)[0]
+      == ["0", "a", "0.0", "0.0", "0.0", "0.0", "0.00", "1", "0"]
+  })
+}
+
 data Published { coordinate: space.Coordinate = space.origin, updates: Int = 0 }
 
 // The threshold rule, from SPEC.md and NOTES.md.
