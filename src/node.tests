@@ -110,6 +110,25 @@ test "small moves add up until they pass the threshold" {
   expect asker.published == asker.working.coordinate and asker.publications == 1
 }
 
+// A first reply raises a node by a sixteenth of its error. If the neighbor is at the origin too,
+// the node moves by as much. `lift` is the neighbor's height.
+test "a move is published if it's a microsecond past the threshold, and not if it's exactly there" (
+  micros: u32,
+  lift: u32,
+  seed: Int,
+) {
+  move = (Int(micros) + 1) * 1us
+  (threshold, updates) = each((move, 0), (move - 1us, 1))
+  var asker = Node.new(0, Settings { timeout: 24h, threshold }, random.new(seed))
+  height = Int(lift) * 1us
+  estimate = Estimate { coordinate: at(0.0, 0.0, space.to_milliseconds(height)) }
+  id = asker.ping(1, 0s).id
+  expect asker.receive(Reply { from: 1, to: 0, id, estimate }, height + move * 16) is not none
+
+  expect asker.publications == updates
+  expect asker.published == if updates == 0 { space.origin } else { asker.working.coordinate }
+}
+
 test "a reply carries the working coordinate" {
   var asker = node(0, threshold: 1h)
   asker.measure(32ms)
