@@ -28,7 +28,8 @@
 - A node's neighbors are chosen at random from the seed, whether or not it has a route to them. It
   pings them in turn, and the nodes' turns are spread over the interval.
 - A reply that arrives exactly at the timeout counts. A move of exactly the threshold isn't
-  published. The `updates` column counts how often a node published.
+  published, and nor is one within a nanosecond of it, which allows for rounding. The `updates`
+  column counts how often a node published.
 - A message takes half of its route's round trip, as that was when it was sent. A duplicate trails
   its original by up to a round trip, and a repeated ping is answered again.
 - Changes at the same time are made in the file's order. A `loss` or `duplicate` for every route

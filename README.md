@@ -47,9 +47,9 @@ about a second, and 2,000 with random delays take about 20 seconds and 240 MB.
   in time, and pulls its spring once, by that time and that reply's coordinates. Any other reply
   changes nothing in the node. The node takes the current time on trust from the simulation.
 - **Publishing.** A node's published position or height changes only when the working one is further
-  from it than the threshold, and is never left that far behind. Its count of updates goes up by one
-  for each reply that takes either past the threshold, and at no other time. Working out a distance
-  is only tested.
+  from it than the threshold. It always changes once that's by more than a nanosecond, which allows
+  for rounding. The count of updates goes up by one for each reply that takes either that far, and
+  at no other time. Working out a distance, and the threshold in milliseconds, is only tested.
 - **Recommendations.** A node's recommendations are other nodes that are mirrors, in order of
   predicted delay and then of node number. A mirror that has a prediction is left out only if the
   list is full of better ones. Predictions come from the published coordinates, by arithmetic

@@ -284,7 +284,8 @@ test "a move of exactly the default threshold isn't published" with scenarios {
 data Published { coordinate: space.Coordinate = space.origin, updates: Int = 0 }
 
 // The threshold rule, from SPEC.md and NOTES.md.
-fn Published.follow(edit self, working: space.Coordinate, limit: F64) {
+fn Published.follow(edit self, working: space.Coordinate, threshold: F64) {
+  limit = threshold + 1e-6
   before = @coordinate
   gap = working.position - before.position
   if gap.x.hypot(gap.y).hypot(gap.z) > limit { @coordinate.position = working.position }

@@ -65,13 +65,12 @@ pub type Node {
           > space.to_milliseconds(old @settings.threshold))
   }
 
-  // What's published is never left further behind than the threshold.
+  // What's published is never left further behind than the threshold, and a nanosecond.
   claim identical(@published.position, @working.coordinate.position)
     or not (space.distance(@working.coordinate.position, @published.position)
-      > space.to_milliseconds(@settings.threshold))
+      > most_lag(@settings.threshold))
   claim identical(@published.height, @working.coordinate.height)
-    or not ((@working.coordinate.height - @published.height).abs()
-      > space.to_milliseconds(@settings.threshold))
+    or not ((@working.coordinate.height - @published.height).abs() > most_lag(@settings.threshold))
 
   // No change to what's published goes uncounted.
   claim every method {
@@ -80,6 +79,8 @@ pub type Node {
   }
 
   claim every method { @id == old @id and @settings == old @settings }
+
+spec fn most_lag(threshold: Duration) -> F64 { space.to_milliseconds(threshold) + 1e-6 }
 
 pub fn Node.new(id: NodeId, settings: Settings, rng: random.Rng) -> Node {
   claim result.id == id and result.settings == settings
@@ -156,7 +157,7 @@ pub fn Node.receive(edit self, reply: Reply, now: Duration) -> Duration? {
   }
 
   // What has moved past the threshold is published.
-  spec limit = space.to_milliseconds((old @settings).threshold)
+  spec limit = most_lag((old @settings).threshold)
   claim if result is not none
       and space.distance(@working.coordinate.position, old @published.position) > limit {
     identical(@published.position, @working.coordinate.position)
@@ -186,10 +187,13 @@ pub fn Node.receive(edit self, reply: Reply, now: Duration) -> Duration? {
   measured
 }
 
+// A nanosecond, in milliseconds. A move of exactly the threshold can come out a little over it.
+const rounding_margin = 1e-6
+
 // Publishes the position, the height or both, if they have moved past the threshold since they were
 // last published. Returns whether either had.
 fn republish(edit published: Coordinate, working: Coordinate, threshold: Duration) -> Bool {
-  limit = space.to_milliseconds(threshold)
+  limit = space.to_milliseconds(threshold) + rounding_margin
   position_moved = space.distance(working.position, published.position) > limit
   height_moved = (working.height - published.height).abs() > limit
   if position_moved { published.position = working.position }

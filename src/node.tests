@@ -135,7 +135,7 @@ test "a reply carries the working coordinate" {
   expect asker.answer(Ping { from: 1, to: 0, id: 0 }).estimate == asker.working
 }
 
-test "what's published is never further behind than the threshold" (
+test "what's published is never further behind than the threshold, and a nanosecond" (
   delays: List<u8>,
   threshold: u8,
 ) {
@@ -144,8 +144,9 @@ test "what's published is never further behind than the threshold" (
     asker.measure(Int(delay) * 1ms)
     working = asker.working.coordinate
     gap = working.position - asker.published.position
-    expect gap.x.hypot(gap.y).hypot(gap.z) <= F64(threshold) / 10.0 + 1e-9
-    expect (working.height - asker.published.height).abs() <= F64(threshold) / 10.0
+    limit = F64(threshold) / 10.0 + 1e-6
+    expect gap.x.hypot(gap.y).hypot(gap.z) <= limit + 1e-9
+    expect (working.height - asker.published.height).abs() <= limit
   }
 }
 
