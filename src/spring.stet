@@ -17,7 +17,7 @@ pub type Confidence = F64 where 0.0 <= it <= max_confidence
 pub data Estimate { coordinate: Coordinate = space.origin, confidence: Confidence = 0.0 }
 
 // Returns a node's estimate after it has measured a round trip to a neighbor. `escape` is a random
-// direction, for the node's first move, and for when the two are at the same position.
+// direction of length 1, for the node's first move, and for when the two are at the same position.
 pub fn nudge(own: Estimate, neighbor: Estimate, measured: Duration, escape: Position) -> Estimate {
   predicted = space.path_length(own.coordinate, neighbor.coordinate)
   actual = space.to_milliseconds(measured)
