@@ -1,5 +1,22 @@
 # Notes
 ## Open questions
+- **Should a mirror that a client can't reach be recommended?** It is, since SPEC.md says that
+  recommendations follow predicted delay. Between two groups of nodes with no route from one to the
+  other, the prediction means nothing, and a client can get only unreachable mirrors. Leaving them
+  out would mean looking at the true table.
+- **Should a node choose only neighbors that it has a route to?** It chooses among all nodes. With
+  200 nodes whose only routes are to 5 mirrors, about 125 get no reply, and so no recommendation,
+  unless `--neighbors` is raised. Choosing among its routes would mend that, but a route that's
+  added later would never be measured.
+- **How much does a node have to measure before it's trusted?** One reply. A mirror that has had
+  only a few is still near the origin, and looks close: in the example, with 97% loss on São Paulo's
+  routes, it's Frankfurt's first choice, at about 50ms for an actual 143ms. The alternative is a
+  least confidence or count of replies.
+- **Should the default threshold follow the table's scale?** It's always 2ms. If every delay is
+  below that, nothing may ever be published, and the mirrors then tie at 0 and go by node number.
+- **Should `loss 2%` undo an earlier `loss 30% a b`?** It does, so that `at 20m loss 0%` ends all
+  losses. But two lines with no time then depend on their order, with no warning. The alternative is
+  that a single route's rate wins among changes at the same time.
 - **Does the threshold cover the height?** SPEC.md only speaks of the position. The height is
   published by the same rule, but separately, so a change of height never republishes the position.
 - **Which positions do predictions use?** Recommendations and the reported errors use the published
@@ -10,7 +27,7 @@
   recommendations.
 - **How fine is a delay?** The clock counts microseconds, so a delay with more than three decimals
   is rounded up. That never makes an impossible triple out of delays that fit, but it can hide one
-  whose detour saves under 2 microseconds.
+  whose detour saves under 2 microseconds. The table is checked for symmetry after that rounding.
 
 ## Rules that must always hold
 1. A reply counts at most once, and only against the ping that caused it. Any other reply changes
@@ -18,7 +35,7 @@
 2. My mirrors are listed by predicted delay, with ties settled by node number, and no mirror that's
    left out is better than one that's listed.
 3. A node's published position changes only after its working position has moved past the
-   threshold, and then it does change.
+   threshold, and it does change once that's by more than a nanosecond.
 4. A measurement never makes my prediction for that neighbor worse, and no height is negative.
 5. A triple is reported only if no geometry could fit its delays, and every such triple is counted.
    A listed triple has the table's delays, is listed once, and is worse than any that's left out.
@@ -30,6 +47,8 @@
 - A reply that arrives exactly at the timeout counts. A move of exactly the threshold isn't
   published, and nor is one within a nanosecond of it, which allows for rounding. The `updates`
   column counts how often a node published.
+- All nodes start at the origin, and each one's first move swerves at random, so that they spread
+  out in all three dimensions.
 - A message takes half of its route's round trip, as that was when it was sent. A duplicate trails
   its original by up to a round trip, and a repeated ping is answered again.
 - Changes at the same time are made in the file's order. A `loss` or `duplicate` for every route

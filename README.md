@@ -57,13 +57,14 @@ about a second, and 2,000 with random delays take about 20 seconds and 240 MB.
 - **Triples.** In each listed triple the detour is quicker than the direct route, and both delays
   are the table's. None is listed twice. They're in order of how much they save and then of node
   number, and one is left out only if the list is full of worse ones. The count of all such triples
-  is exact. That the table is the one in your file, with its changes made, is only tested.
+  is exact. That the table is the one in your file, with its changes made and its delays rounded up
+  to the microsecond, is only tested.
 - **The network.** Sending a message queues at most two unaltered copies, and neither is due before
   it was sent. Each delivery takes one of the earliest off the queue. How long a message takes, and
   whether it's lost or doubled, is only tested.
 - **Options.** The command hands the scenario and each option unchanged to the simulation or the
-  list that it's for, and writes the resulting report unchanged. What the
-  simulation and the list of errors then do with their options is only tested.
+  list that it's for, and writes the resulting report unchanged. What the simulation and the
+  list of errors then do with their options is only tested.
 
 The compiler also checks that the simulation and the report can't read a clock or any random number
 that doesn't come from the seed. So the same file, options and seed give the same report.
@@ -73,10 +74,10 @@ The proofs stop short of the printed text, and don't say that a run finishes or 
 ## What's only tested
 - Distances and predicted delays, against whole-number arithmetic.
 - The springs: a measurement never makes a node's working prediction for that neighbor worse, and
-  nodes converge on a table that fits and follow route changes. Springs don't promise the best fit,
-  least of all with few neighbors.
+  nodes spread out in all three dimensions, converge on tables of 2 to 30 nodes that fit, and follow
+  route changes. Springs don't promise the best fit, least of all with few neighbors.
 - The loop that drives the nodes, against a slow model with route changes and timeouts. Losses,
-  duplicates and the choice of neighbors have their own tests.
+  duplicates, the spacing of turns and the choice of neighbors have their own tests.
 - Reading the scenario, and that rounding its delays makes no impossible triples.
 - The errors and their statistics.
 - All that's printed. The table of coordinates is compared with a model of the threshold rule, and
