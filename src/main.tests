@@ -450,3 +450,157 @@ test "the example ends as README.md says" with scenarios {
       """)
   })
 }
+
+// Runs a scenario that has to succeed, and returns all that it printed.
+fn report_of(input: Str, options: Str) -> Text {
+  var printed = ""
+  with_tool(() => {
+    result = run_command("- {options}", input: input)
+    expect result.exit_code == 0 and result.stderr == ""
+    printed = result.stdout
+  })
+
+  printed
+}
+
+test "195 clients whose only routes are to 5 mirrors all get recommendations" with scenarios {
+  var input = "mirrors n0 n1 n2 n3 n4\n"
+  for a in 0..200 {
+    cells = List.filled_by(200, b => if (a < 5) == (b < 5) { "-" } else { "{20 + (a + b) % 50}" })
+    input += "node n{a} {cells.join(" ")}\n"
+  }
+
+  printed = report_of(input, "--duration 20s")
+  expect printed.count("(none)") == 0
+  expect rows_under("Recommended mirrors", printed).size == 200 * 2
+  expect printed.starts_with("200 nodes sent 4,000 pings in 20s.\nReplies: 4,000 counted,")
+}
+
+test "clients that only have a route to a hub all ping it" with scenarios {
+  input = """
+    node hub 0 80 80 80
+    node a 80 0 - -
+    node b 80 - 0 -
+    node c 80 - - 0
+    mirrors hub
+    """
+  expect report_of(input, "--duration 1s --seed 22") == """
+    4 nodes sent 4 pings in 1s.
+    Replies: 4 counted, 0 ignored as repeated or late.
+
+    Published coordinates
+    #  node  x ms  y ms  z ms  height ms  confidence  replies  updates
+    0  hub    1.3   4.0   2.7        5.0        0.00        1        1
+    1  a      7.1  -3.4   2.4        4.4        0.02        1        1
+    2  b     -2.8  -3.8  -0.6        4.4        0.02        1        1
+    3  c      3.8   3.3  -6.4        4.4        0.02        1        1
+
+    Recommended mirrors
+    node  mirror  predicted ms  actual ms
+    hub   (none)
+    a     hub           18.750     80.000
+    b     hub           18.750     80.000
+    c     hub           18.750     80.000
+
+    Prediction errors
+    pairs         count  median ms  90% ms  worst ms
+    pinged            3     61.250  61.250    61.250
+    never pinged      0
+    Left out: 3 pairs with no route or no prediction.
+
+    Worst predictions
+    from  to  predicted ms  actual ms
+    hub   a         18.750     80.000
+    hub   b         18.750     80.000
+    hub   c         18.750     80.000
+
+    Triples that no geometry could fit: 0
+
+    """
+}
+
+test "two groups keep their pings to themselves, but are still recommended each other"
+    with scenarios {
+  input = """
+    node a 0 40 - -
+    node b 40 0 - -
+    node c - - 0 60
+    node d - - 60 0
+    mirrors b d
+    """
+  expect report_of(input, "--duration 20s --seed 79") == """
+    4 nodes sent 80 pings in 20s.
+    Replies: 80 counted, 0 ignored as repeated or late.
+
+    Published coordinates
+    #  node  x ms   y ms  z ms  height ms  confidence  replies  updates
+    0  a     -5.0   -7.9   1.9       10.0        0.87       20        4
+    1  b      4.5    5.4  -4.3        7.5        0.88       20        3
+    2  c      8.7  -10.7  -2.9       14.2        0.87       20        5
+    3  d     -9.8    9.4   3.7       13.9        0.88       20        5
+
+    Recommended mirrors
+    node  mirror  predicted ms  actual ms
+    a     b             34.932     40.000
+          d             41.895   no route
+    b     d             38.264   no route
+    c     b             38.391   no route
+          d             56.199     60.000
+    d     b             38.264   no route
+
+    Prediction errors
+    pairs         count  median ms  90% ms  worst ms
+    pinged            2      3.801   5.068     5.068
+    never pinged      0
+    Left out: 4 pairs with no route or no prediction.
+
+    Worst predictions
+    from  to  predicted ms  actual ms
+    a     b         34.932     40.000
+    c     d         56.199     60.000
+
+    Triples that no geometry could fit: 0
+
+    """
+}
+
+test "a route that's added before the end is pinged, and a node with no route sends nothing"
+    with scenarios {
+  input = """
+    node a 0 - -
+    node b - 0 -
+    node c - - 0
+    at 5s route a b 50
+    at 10s route b c 50
+    """
+  expect report_of(input, "--duration 10s --seed 9") == """
+    3 nodes sent 20 pings in 10s.
+    Replies: 10 counted, 0 ignored as repeated or late.
+    The run ended before 1 change in the scenario.
+
+    Published coordinates
+    #  node  x ms  y ms  z ms  height ms  confidence  replies  updates
+    0  a      3.3   6.5  -4.7        8.8        0.21        5        3
+    1  b     -5.0  -5.0   3.8        7.7        0.24        5        3
+    2  c      0.0   0.0   0.0        0.0        0.00        0        0
+
+    Recommended mirrors
+    node  mirror  predicted ms  actual ms
+    a     b             33.002     50.000
+    b     a             33.002     50.000
+    c     (none)
+
+    Prediction errors
+    pairs         count  median ms  90% ms  worst ms
+    pinged            1     16.998  16.998    16.998
+    never pinged      0
+    Left out: 2 pairs with no route or no prediction.
+
+    Worst predictions
+    from  to  predicted ms  actual ms
+    a     b         33.002     50.000
+
+    Triples that no geometry could fit: 0
+
+    """
+}
