@@ -1,7 +1,7 @@
 // Runs the nodes on the simulated network.
 import random
 import ./delays { DelayTable }
-import ./network { Network }
+import ./network { Network, ScheduledChange }
 import ./node { Node, NodeId }
 import ./scenario { Scenario }
 
@@ -37,11 +37,13 @@ pub fn Simulation.have_met(self, a: NodeId, b: NodeId) -> Bool {
 // Each node pings one neighbor in every interval, taking them in turn. When the time is up, the
 // messages that are on their way still arrive.
 pub fn run(scenario: Scenario, plan: Plan) -> Simulation {
+  claim before Node.ping(from, to, _) { has_route(scenario, plan.duration, from.id, to) }
+
   count = scenario.delays.nodes()
 
   // The neighbors, the network and each node have their own stream of random numbers, so that
   // adding a loss doesn't change who the neighbors are.
-  neighbors = choose_neighbors(count, plan)
+  neighbors = choose_neighbors(scenario, plan)
   changes = scenario.changes.filter(change => change.at < plan.duration)
   var simulation = Simulation {
     nodes: List.filled_by(
@@ -75,9 +77,46 @@ fn turn_within(interval: Period, id: NodeId, count: Size) -> Duration {
   (interval.micros().mul_div(id, count, :floor) else never) * 1us
 }
 
-fn choose_neighbors(count: Size, plan: Plan) -> List<List<NodeId>> {
+spec fn adds_route(changes: [ScheduledChange], end: Duration, a: Int, b: Int) -> Bool {
+  any scheduled in changes {
+    scheduled.at < end
+      and scheduled.change is :route(x, y, some(_))
+      and ((x == a and y == b) or (x == b and y == a))
+  }
+}
+
+// Whether the table gives two nodes a delay, or a change does before the end of the run.
+spec fn has_route(scenario: Scenario, end: Duration, a: Int, b: Int) -> Bool {
+  rows = scenario.delays.rows
+  0 <= a < rows.size
+    and 0 <= b < rows.size
+    and a != b
+    and (rows[a][b] is not none or adds_route(scenario.changes, end, a, b))
+}
+
+spec fn count_routes(scenario: Scenario, end: Duration, id: Int) -> Int {
+  range_list(0, scenario.delays.nodes()).count(other => has_route(scenario, end, id, other))
+}
+
+fn choose_neighbors(scenario: Scenario, plan: Plan) -> List<List<NodeId>> {
+  claim result.size == scenario.delays.nodes()
+  claim every id, chosen in result {
+    every other in chosen { has_route(scenario, plan.duration, id, other) }
+  }
+
+  // A node has as many different neighbors as its routes and the plan allow.
+  claim every chosen in result {
+    every j in 0..chosen.size {
+      every i in 0..j { chosen[i] != chosen[j] }
+    }
+  }
+
+  claim every id, chosen in result {
+    chosen.size == min(plan.neighbors, count_routes(scenario, plan.duration, id))
+  }
+
   var rng = random.stream(plan.seed, 0)
-  everyone: List<NodeId> = List.filled_by(count, id => id)
+  everyone: List<NodeId> = List.filled_by(scenario.delays.nodes(), id => id)
   everyone.map(id => rng.sample(everyone.filter(other => other != id), plan.neighbors))
 }
 

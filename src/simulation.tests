@@ -150,9 +150,10 @@ test "in the example, at least 20 of the 24 cities are sent to their nearest mir
 
 test "each node has as many different neighbors as were asked for, and anyone may be chosen" {
   (count, neighbors) = (each(1, 2, 5, 60), each(1, 3, 20, 100))
+  given = scenario.parse(table_by(count, (_, _) => 1.0))
   var chosen = Set<NodeId>()
   for seed in 1..=20 {
-    for id, choices in choose_neighbors(count, Plan { ..usual, neighbors, seed }) {
+    for id, choices in choose_neighbors(given, Plan { ..usual, neighbors, seed }) {
       expect choices.size == min(neighbors, count - 1) and Set.of(choices).size == choices.size
       expect not choices.has(id)
       chosen.extend(choices)
@@ -160,6 +161,15 @@ test "each node has as many different neighbors as were asked for, and anyone ma
   }
 
   expect chosen.size == if count == 1 { 0 } else { count }
+}
+
+test "with a full table, a seed always chooses the same neighbors, in the same order" {
+  changes = each("", "route n0 n3 -\nat 1s route n1 n0 9\nloss 100% n2 n4")
+  given = scenario.parse(table_by(5, (_, _) => 1.0) + changes)
+  expect choose_neighbors(given, Plan { ..usual, neighbors: 2, seed: 7 })
+    == [[3, 2], [4, 0], [4, 0], [0, 1], [1, 0]]
+  expect choose_neighbors(given, Plan { ..usual, seed: 7 })
+    == [[3, 2, 4, 1], [4, 0, 3, 2], [1, 0, 4, 3], [4, 0, 2, 1], [1, 2, 0, 3]]
 }
 
 test "the seed chooses the losses, which don't affect who the neighbors are" {
@@ -180,7 +190,34 @@ type Short = u8 where it <= 15
 data Reroute { at: u8, a: Four, b: Four, half_trip: Short? }
 data Flight { arrives: Int, message: Message }
 
+// The routes that are in the table, which each have a round trip of 4ms. The rest are dashes.
+type Links = [Bool; 6]
+
+fn is_linked(links: Links, a: NodeId, b: NodeId) -> Bool {
+  a != b and links[max(a, b) * (max(a, b) - 1) / 2 + min(a, b)]
+}
+
+fn Reroute.joins(self, a: NodeId, b: NodeId) -> Bool {
+  (@a == a and @b == b) or (@a == b and @b == a)
+}
+
+fn four_nodes(links: Links, reroutes: [Reroute]) -> Text {
+  var text = ""
+  for a in 0..4 {
+    cells = List.filled_by(4, b => if is_linked(links, a, b) { " 4" } else { " -" })
+    text += "node {a}{cells.join("")}\n"
+  }
+
+  for change in reroutes {
+    delay = if change.half_trip is some(half) { "{half * 2}" } else { "-" }
+    text += "at {change.at}ms route {change.a} {change.b} {delay}\n"
+  }
+
+  text
+}
+
 data Model {
+  links: Links,
   reroutes: List<Reroute>,
   end: Int,
   nodes: List<Node>,
@@ -189,12 +226,10 @@ data Model {
   ignored: Int = 0,
 }
 
-// Every route starts with a round trip of 4ms.
 fn Model.half_trip(self, a: NodeId, b: NodeId, now: Int) -> Int? {
-  var half: Int? = 2, since = 0
+  var half: Int? = if is_linked(@links, a, b) { 2 } else { none }, since = 0
   for change in @reroutes {
-    is_this_route = (change.a == a and change.b == b) or (change.a == b and change.b == a)
-    if is_this_route and since <= change.at <= now and change.at < @end {
+    if change.joins(a, b) and since <= change.at <= now and change.at < @end {
       half = change.half_trip.map(time => Int(time))
       since = change.at
     }
@@ -221,8 +256,8 @@ fn Model.hand_over(edit self, now: Int) {
 fn Model.play(edit self, neighbors: [List<NodeId>], gap: Int) {
   for now in 0..@end + 40 {  // That leaves time for the slowest round trip.
     @hand_over(now)
-    if now < @end and now % gap == 0 {
-      (round, from) = (now / gap / 4, now / gap % 4)
+    (round, from) = (now / gap / 4, now / gap % 4)
+    if now < @end and now % gap == 0 and not neighbors[from].is_empty() {
       to = neighbors[from][round % neighbors[from].size]
       _ = @contacts.add((from, to))
       @send(from, to, :ping(@nodes[from].ping(to, now * 1ms)), now)
@@ -232,6 +267,7 @@ fn Model.play(edit self, neighbors: [List<NodeId>], gap: Int) {
 }
 
 test "a run agrees with a model that steps through each millisecond" (
+  drawn_links: Links,
   changes: List<Reroute>,
   duration: u8,
   gap: Four,
@@ -240,12 +276,8 @@ test "a run agrees with a model that steps through each millisecond" (
   seed: Int,
 ) {
   reroutes = changes.filter(change => change.a != change.b)
-  var text = "node 0 0 4 4 4\nnode 1 4 0 4 4\nnode 2 4 4 0 4\nnode 3 4 4 4 0\n"
-  for change in reroutes {
-    delay = if change.half_trip is some(half) { "{half * 2}" } else { "-" }
-    text += "at {change.at}ms route {change.a} {change.b} {delay}\n"
-  }
-
+  links = each([true; 6], drawn_links)
+  given = scenario.parse(four_nodes(links, reroutes))
   end = Int(duration) + 1
   plan = Plan {
     duration: end * 1ms,
@@ -256,10 +288,10 @@ test "a run agrees with a model that steps through each millisecond" (
   }
 
   nodes = List.filled_by(4, id => Node.new(id, plan.settings, random.stream(seed, 2 + id)))
-  var model = Model { reroutes, end, nodes }
-  model.play(choose_neighbors(4, plan), gap + 1)
+  var model = Model { links, reroutes, end, nodes }
+  model.play(choose_neighbors(given, plan), gap + 1)
 
-  done = run(scenario.parse(text), plan)
+  done = run(given, plan)
   expect done.replies_ignored == model.ignored
   expect done.changes_after_end == reroutes.count(change => change.at >= end)
   for a, modeled in model.nodes {
@@ -271,5 +303,34 @@ test "a run agrees with a model that steps through each millisecond" (
       expect done.delays().between(a, b) == model.half_trip(a, b, end).map(half => half * 2ms)
       expect done.have_met(a, b) == (model.contacts.has((a, b)) or model.contacts.has((b, a)))
     }
+  }
+}
+
+test "a node pings as many others as its routes and the plan allow, and no node without a route" (
+  links: Links,
+  changes: List<Reroute>,
+  duration: u8,
+  neighbors: Four,
+  seed: Int,
+) {
+  reroutes = changes.filter(change => change.a != change.b)
+  given = scenario.parse(four_nodes(links, reroutes) + each("", "loss 100%"))
+  end = Int(duration) + 1
+
+  // Even the shortest run has four rounds, so every neighbor gets its turn.
+  plan = Plan { ..usual, duration: end * 1ms, interval: 250us, neighbors: Int(neighbors) + 1, seed }
+  done = run(given, plan)
+  everyone: List<NodeId> = [0, 1, 2, 3]
+  for a in everyone {
+    routes = everyone.filter(
+      b => is_linked(links, a, b)
+        or reroutes.any(
+          change => change.joins(a, b) and change.half_trip is not none and change.at < end
+        )
+    )
+    pinged = everyone.filter(b => done.contacts.has((a, b)))
+    expect pinged.all(b => routes.has(b))
+    expect pinged.size == min(routes.size, plan.neighbors)
+    expect done.nodes[a].pings_sent == if routes.is_empty() { 0 } else { end * 4 }
   }
 }
