@@ -4,10 +4,6 @@
   recommendations follow predicted delay. Between two groups of nodes with no route from one to the
   other, the prediction means nothing, and a client can get only unreachable mirrors. Leaving them
   out would mean looking at the true table.
-- **Should a node choose only neighbors that it has a route to?** It chooses among all nodes. With
-  200 nodes whose only routes are to 5 mirrors, about 125 get no reply, and so no recommendation,
-  unless `--neighbors` is raised. Choosing among its routes would mend that, but a route that's
-  added later would never be measured.
 - **How much does a node have to measure before it's trusted?** One reply. A mirror that has had
   only a few is still near the origin, and looks close: in the example, with 97% loss on São Paulo's
   routes, it's Frankfurt's first choice, at about 50ms for an actual 143ms. The alternative is a
@@ -40,10 +36,15 @@
 5. A triple is reported only if no geometry could fit its delays, and every such triple is counted.
    A listed triple has the table's delays, is listed once, and is worse than any that's left out.
 6. The same file, options and seed give the same report.
+7. A node pings only nodes that the scenario gives it a route to, and has as many neighbors as those
+   and `--neighbors` allow.
 
 ## Other rules
-- A node's neighbors are chosen at random from the seed, whether or not it has a route to them. It
-  pings them in turn, and the nodes' turns are spread over the interval.
+- A node's neighbors are chosen at random from the seed, among the nodes that it has a route to at
+  some time: by a delay in the table, or by a `route` change that gives one before the end of the
+  run. They're pinged for the whole run, even before a route is added or after it's cut. Losses play
+  no part in the choice. A node with no routes sends no pings.
+- A node pings its neighbors in turn, and the nodes' turns are spread over the interval.
 - A reply that arrives exactly at the timeout counts. A move of exactly the threshold isn't
   published, and nor is one within a nanosecond of it, which allows for rounding. The `updates`
   column counts how often a node published.

@@ -42,6 +42,9 @@ can be up to a day. The search for triples takes most of the time on a large tab
 about a second, and 2,000 with random delays take about 20 seconds and 240 MB.
 
 ## What's proved
+- **Neighbors.** A node pings only nodes that the table gives it a route to, or that a change does
+  before the end of the run. It has as many different neighbors as those and `--neighbors` allow.
+  That it does ping each of them, and that the routes are those in your file, is only tested.
 - **Replies.** A node counts a reply at most once, only if it has the number of a ping that the node
   sent to the replier, and times it from that ping. It does count one that answers an awaited ping
   in time, and pulls its spring once, by that time and that reply's coordinates. Any other reply
@@ -76,8 +79,9 @@ The proofs stop short of the printed text, and don't say that a run finishes or 
 - The springs: a measurement never makes a node's working prediction for that neighbor worse, and
   nodes spread out in all three dimensions, converge on tables of 2 to 30 nodes that fit, and follow
   route changes. Springs don't promise the best fit, least of all with few neighbors.
-- The loop that drives the nodes, against a slow model with route changes and timeouts. Losses,
-  duplicates, the spacing of turns and the choice of neighbors have their own tests.
+- The loop that drives the nodes, against a slow model with missing routes, route changes and
+  timeouts. Losses, duplicates, the spacing of turns and the random draw of neighbors have their own
+  tests.
 - Reading the scenario, and that rounding its delays makes no impossible triples.
 - The errors and their statistics.
 - All that's printed. The table of coordinates is compared with a model of the threshold rule, and

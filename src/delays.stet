@@ -1,4 +1,4 @@
-// The true round-trip time between each two nodes. Only the network and the report can see it.
+// The true round-trip time between each two nodes. The nodes themselves never see it.
 import ./node { NodeId }
 
 // The limit keeps every coordinate far inside the range of a Duration.

@@ -115,9 +115,36 @@ fn choose_neighbors(scenario: Scenario, plan: Plan) -> List<List<NodeId>> {
     chosen.size == min(plan.neighbors, count_routes(scenario, plan.duration, id))
   }
 
+  routes = all_routes(scenario, plan.duration)
   var rng = random.stream(plan.seed, 0)
-  everyone: List<NodeId> = List.filled_by(scenario.delays.nodes(), id => id)
-  everyone.map(id => rng.sample(everyone.filter(other => other != id), plan.neighbors))
+  everyone: List<NodeId> = List.filled_by(routes.nodes(), id => id)
+  everyone.map(id => {
+    reachable = everyone.filter(other => other != id and routes.between(id, other) is not none)
+    prove identical(everyone, range_list(0, everyone.size))
+    prove reachable.size == count_routes(scenario, plan.duration, id)
+    rng.sample(reachable, plan.neighbors)
+  })
+}
+
+// Returns the table with the routes that are added before the end, and without any being cut.
+fn all_routes(scenario: Scenario, end: Duration) -> DelayTable {
+  var routes = scenario.delays
+  for at, scheduled in scenario.changes {
+    invariant routes.nodes() == scenario.delays.nodes()
+    invariant every a in 0..routes.nodes() {
+      every b in 0..routes.nodes() {
+        (routes.rows[a][b] is not none)
+          == (scenario.delays.rows[a][b] is not none
+            or adds_route(scenario.changes[..at], end, a, b))
+      }
+    }
+
+    if scheduled.at < end and scheduled.change is :route(a, b, some(delay)) {
+      routes.set(a, b, delay)
+    }
+  }
+
+  routes
 }
 
 fn Simulation.ping(edit self, from: NodeId, to: NodeId, now: Duration) {

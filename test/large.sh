@@ -22,6 +22,6 @@ expect_line 'Replies: 900,000 counted, 0 ignored as repeated or late.'
 expect_line 'Triples that no geometry could fit: 498'
 
 # Each node is waiting for 500,000 replies at once, which mustn't slow down its next ping.
-printf 'node a 0 -\nnode b - 0\n' > cut
+printf 'node a 0 1\nnode b 1 0\nroute a b -\n' > cut
 timeout 60 "$PROGRAM" cut --interval 10us --duration 10s > out
 expect_line '2 nodes sent 2,000,000 pings in 10s.'
