@@ -604,3 +604,72 @@ test "a route that's added before the end is pinged, and a node with no route se
 
     """
 }
+
+test "a route's own loss outlasts a loss for every route on the next line" with scenarios {
+  input = """
+    node a 0 50
+    node b 50 0
+    loss 100% a b
+    loss 0%
+    """
+  expect report_of(input, "--duration 10s") == """
+    2 nodes sent 20 pings in 10s.
+    Replies: 0 counted, 0 ignored as repeated or late.
+
+    Published coordinates
+    #  node  x ms  y ms  z ms  height ms  confidence  replies  updates
+    0  a      0.0   0.0   0.0        0.0        0.00        0        0
+    1  b      0.0   0.0   0.0        0.0        0.00        0        0
+
+    Recommended mirrors
+    node  mirror  predicted ms  actual ms
+    a     (none)
+    b     (none)
+
+    Prediction errors
+    pairs         count  median ms  90% ms  worst ms
+    pinged            0
+    never pinged      0
+    Left out: 1 pair with no route or no prediction.
+
+    Triples that no geometry could fit: 0
+
+    """
+}
+
+test "a route's own duplicates win at the same time, and are replaced at a later one"
+    with scenarios {
+  input = """
+    node a 0 50
+    node b 50 0
+    at 5s duplicate 100% a b
+    at 5s duplicate 0%
+    at 8s duplicate 0%
+    """
+  expect report_of(input, "--duration 10s") == """
+    2 nodes sent 20 pings in 10s.
+    Replies: 20 counted, 18 ignored as repeated or late.
+
+    Published coordinates
+    #  node  x ms  y ms  z ms  height ms  confidence  replies  updates
+    0  a      3.1   2.4   9.3       11.4        0.53       10        4
+    1  b     -7.6  -5.4  -7.3        9.9        0.55       10        4
+
+    Recommended mirrors
+    node  mirror  predicted ms  actual ms
+    a     b             42.517     50.000
+    b     a             42.517     50.000
+
+    Prediction errors
+    pairs         count  median ms  90% ms  worst ms
+    pinged            1      7.483   7.483     7.483
+    never pinged      0
+
+    Worst predictions
+    from  to  predicted ms  actual ms
+    a     b         42.517     50.000
+
+    Triples that no geometry could fit: 0
+
+    """
+}
