@@ -673,3 +673,14 @@ test "a route's own duplicates win at the same time, and are replaced at a later
 
     """
 }
+
+test "swapping a route's rate with one for every route doesn't change the report" with scenarios {
+  kind = each("loss", "duplicate")
+  (own_time, general_time) = each(("", ""), ("", "at 0s"), ("at 0s", ""), ("at 4s", "at 4000ms"))
+  (own_rate, general_rate) = each((100, 0), (0, 100), (60, 20))
+  own = "{own_time} {kind} {own_rate}% b a\n"
+  general = "{general_time} {kind} {general_rate}%\n"
+  between = "at 7s {kind} 5%\n{own_time} route a c 25\n"
+  expect report_of(triangle + own + between + general, "--duration 10s")
+    == report_of(triangle + general + between + own, "--duration 10s")
+}

@@ -105,3 +105,48 @@ test "a duplicate for every route replaces the earlier ones, and leaves the loss
   expect network.flood(0, 1, 0s) == 2000
   expect network.flood(0, 1, 1s) == 1000 and network.flood(0, 2, 1s) == 0
 }
+
+// There are so few times and routes that lines often share them.
+type Three = u8 where it <= 2
+type WholePercent = u8 where it <= 100
+type Kind = loss | duplication
+
+// `route` names a node, and the route is the one to the next node. It's none for every route.
+data RateLine { second: Three, kind: Kind, route: Three?, is_backward: Bool, percent: WholePercent }
+
+fn RateLine.scheduled(self) -> ScheduledChange {
+  routes: Routes = match @route {
+    none => :all
+    some(a) if @is_backward => :between((a + 1) % 3, a)
+    some(a) => :between(a, (a + 1) % 3)
+  }
+
+  at(Int(@second) * 1s, match @kind {
+    :loss => :loss(routes, F64(@percent))
+    :duplication => :duplication(routes, F64(@percent))
+  })
+}
+
+// The rule in NOTES.md: the latest time wins, then a route's own rate, and then the last line.
+fn rate_in_force(lines: [RateLine], kind: Kind, route: Int, second: Int) -> F64 {
+  covering = lines.filter(
+    line => line.kind == kind
+      and line.second <= second
+      and (line.route is none or line.route == route)
+  )
+  latest = covering.filter(line => covering.all(other => other.second <= line.second))
+  winner = latest.last_where(line => line.route is not none) else latest.last() else return 0.0
+  F64(winner.percent) / 100.0
+}
+
+test "at each time, every route has the rates that its lines give it" (lines: List<RateLine>) {
+  var network = three_nodes(lines.map(line => line.scheduled()))
+  for second in 0..3 {
+    network.advance(second * 1s)
+    for a in 0..3 {
+      b = (a + 1) % 3
+      expect network.loss.probability(a, b) == rate_in_force(lines, :loss, a, second)
+      expect network.duplication.probability(b, a) == rate_in_force(lines, :duplication, a, second)
+    }
+  }
+}
