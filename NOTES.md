@@ -10,9 +10,9 @@
   least confidence or count of replies.
 - **Should the default threshold follow the table's scale?** It's always 2ms. If every delay is
   below that, nothing may ever be published, and the mirrors then tie at 0 and go by node number.
-- **Should `loss 2%` undo an earlier `loss 30% a b`?** It does, so that `at 20m loss 0%` ends all
-  losses. But two lines with no time then depend on their order, with no warning. The alternative is
-  that a single route's rate wins among changes at the same time.
+- **May a swap under rule 8 jump over a line that competes with one of the two?** It's taken not
+  to. Of `loss 10% a b`, `loss 20% a b` and `loss 0%`, swapping the first and the last also reverses
+  the two for the same route. The last of those still wins, so the report changes.
 - **Does the threshold cover the height?** SPEC.md only speaks of the position. The height is
   published by the same rule, but separately, so a change of height never republishes the position.
 - **Which positions do predictions use?** Recommendations and the reported errors use the published
@@ -38,6 +38,8 @@
 6. The same file, options and seed give the same report.
 7. A node pings only nodes that the scenario gives it a route to, and has as many neighbors as those
    and `--neighbors` allow.
+8. Swapping a single route's rate with one for every route, at the same time, never changes the
+   report.
 
 ## Other rules
 - A node's neighbors are chosen at random from the seed, among the nodes that it has a route to at
@@ -52,8 +54,7 @@
   out in all three dimensions.
 - A message takes half of its route's round trip, as that was when it was sent. A duplicate trails
   its original by up to a round trip, and a repeated ping is answered again.
-- Changes at the same time are made in the file's order. A `loss` or `duplicate` for every route
-  replaces the earlier ones for single routes.
+- Of two changes at the same time to the same route's delay, the last in the file wins.
 - Pings stop at the end of the run, but messages that are on their way still arrive. A change at or
   after the end isn't made, and the report says so.
 - Actual delays, errors and triples use the table as it is at the end. A pair with no route is left

@@ -37,6 +37,11 @@ and 3 if the report couldn't be written.
     at 10m route london berlin 200   # Any change can have a time.
     at 20m loss 0%
 
+A line with no time is at 0s. Among the `loss` lines for the same time, a route's own rate wins over
+the one for every route, in either order. Of two for the same route, or both for every route, the
+last wins. A rate for every route at a later time replaces all the earlier ones. The same goes for
+`duplicate`.
+
 Nodes are numbered from 0, in the order of their rows. The table has to be symmetric, and a delay
 can be up to a day. The search for triples takes most of the time on a large table: 500 nodes take
 about a second, and 2,000 with random delays take about 20 seconds and 240 MB.
@@ -82,6 +87,8 @@ The proofs stop short of the printed text, and don't say that a run finishes or 
 - The loop that drives the nodes, against a slow model with missing routes, route changes and
   timeouts. Losses, duplicates, the spacing of turns and the random draw of neighbors have their own
   tests.
+- Which rate of loss and of duplicates a route has at each time, against a model, and that swapping
+  a route's own rate with one for every route leaves the report alone.
 - Reading the scenario, and that rounding its delays makes no impossible triples.
 - The errors and their statistics.
 - All that's printed. The table of coordinates is compared with a model of the threshold rule, and

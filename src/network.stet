@@ -45,13 +45,19 @@ pub type Network {
 }
   claim is_heap(@in_flight.items(), is_earlier)
 
-// Changes may be in any order. Those at the same time are made in the order given.
+fn is_single_rate(change: Change) -> Bool {
+  change is :loss(:between(_, _), _) | :duplication(:between(_, _), _)
+}
+
+// Changes may be in any order. Those at the same time are made in the order given, except that the
+// rates for single routes come last, so that a rate for every route doesn't replace them.
 pub fn Network.new(
   take delays: DelayTable,
   changes: [ScheduledChange],
   rng: random.Rng,
 ) -> Network {
-  Network { delays, upcoming: changes.sorted_by(change => change.at).reversed(), rng }
+  in_order = changes.sorted_by(scheduled => (scheduled.at, is_single_rate(scheduled.change)))
+  Network { delays, upcoming: in_order.reversed(), rng }
 }
 
 // Makes the changes that are due by `now`. They don't affect the messages that are on their way.

@@ -127,7 +127,7 @@ fn RateLine.scheduled(self) -> ScheduledChange {
   })
 }
 
-// The rule in NOTES.md: the latest time wins, then a route's own rate, and then the last line.
+// The rule in README.md: the latest time wins, then a route's own rate, and then the last line.
 fn rate_in_force(lines: [RateLine], kind: Kind, route: Int, second: Int) -> F64 {
   covering = lines.filter(
     line => line.kind == kind
