@@ -684,3 +684,73 @@ test "swapping a route's rate with one for every route doesn't change the report
   expect report_of(triangle + own + between + general, "--duration 10s")
     == report_of(triangle + general + between + own, "--duration 10s")
 }
+
+test "the summary says when the delays are too short for the threshold" with scenarios {
+  input = """
+    node rack1 0 0.4
+    node rack2 0.4 0
+    """
+  expect report_of(input, "--duration 10s") == """
+    2 nodes sent 20 pings in 10s.
+    Replies: 20 counted, 0 ignored as repeated or late.
+    2 nodes never moved past the threshold. Try a lower --threshold.
+
+    Published coordinates
+    #  node   x ms  y ms  z ms  height ms  confidence  replies  updates
+    0  rack1   0.0   0.0   0.0        0.0        0.53       10        0
+    1  rack2   0.0   0.0   0.0        0.0        0.55       10        0
+
+    Recommended mirrors
+    node   mirror  predicted ms  actual ms
+    rack1  rack2          0.000      0.400
+    rack2  rack1          0.000      0.400
+
+    Prediction errors
+    pairs         count  median ms  90% ms  worst ms
+    pinged            1      0.400   0.400     0.400
+    never pinged      0
+
+    Worst predictions
+    from   to     predicted ms  actual ms
+    rack1  rack2         0.000      0.400
+
+    Triples that no geometry could fit: 0
+
+    """
+}
+
+test "one node that never moved is reported after the changes that weren't made" with scenarios {
+  input = """
+    node a 0 34
+    node b 34 0
+    at 1m loss 5%
+    """
+  expect report_of(input, "--duration 1s --seed 12") == """
+    2 nodes sent 2 pings in 1s.
+    Replies: 2 counted, 0 ignored as repeated or late.
+    The run ended before 1 change in the scenario.
+    1 node never moved past the threshold. Try a lower --threshold.
+
+    Published coordinates
+    #  node  x ms  y ms  z ms  height ms  confidence  replies  updates
+    0  a     -1.2  -1.6   0.6        2.1        0.00        1        1
+    1  b      0.0   0.0   0.0        0.0        0.02        1        0
+
+    Recommended mirrors
+    node  mirror  predicted ms  actual ms
+    a     b              4.250     34.000
+    b     a              4.250     34.000
+
+    Prediction errors
+    pairs         count  median ms  90% ms  worst ms
+    pinged            1     29.750  29.750    29.750
+    never pinged      0
+
+    Worst predictions
+    from  to  predicted ms  actual ms
+    a     b          4.250     34.000
+
+    Triples that no geometry could fit: 0
+
+    """
+}
