@@ -754,3 +754,44 @@ test "one node that never moved is reported after the changes that weren't made"
 
     """
 }
+
+// Each node has its own access delay, in steps of 0.2ms, or else no routes.
+type Access = [u8?; 5]
+
+fn table_with(access: Access) -> Text {
+  var text = ""
+  for a, own in access {
+    text += "node n{a}"
+    for b, other in access {
+      text += if a != b and own is some(up) and other is some(down) {
+        " {F64(Int(up) + down) / 5.0}"
+      } else {
+        " -"
+      }
+    }
+
+    text += "\n"
+  }
+
+  text
+}
+
+test "the summary counts the nodes whose rows show a reply but no update" (
+  access: Access,
+  threshold: u8,
+  seed: Int,
+) {
+  given = scenario.parse(table_with(access))
+  settings = node.Settings { timeout: 5s, threshold: Int(threshold) * 50us }
+  plan = Plan { ..usual, duration: 3s, seed, settings }
+  run = simulation.run(given, plan)
+  rows = rows_under("Published coordinates", report.coordinates(given.names, run))
+  advice = "never moved past the threshold. Try a lower --threshold."
+  expected = match rows.count(row => row[7] != "0" and row[8] == "0") {
+    0 => ""
+    1 => "1 node {advice}\n"
+    several => "{several} nodes {advice}\n"
+  }
+
+  expect report.summary(plan, run).cut_text("repeated or late.\n").1 == expected
+}

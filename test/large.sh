@@ -21,6 +21,17 @@ expect_line '500 nodes sent 900,000 pings in 30m0s.'
 expect_line 'Replies: 900,000 counted, 0 ignored as repeated or late.'
 expect_line 'Triples that no geometry could fit: 498'
 
+# 1,002 nodes in pairs, which are too close to move past the threshold.
+awk 'BEGIN {
+  for (a = 0; a < 1002; a++) {
+    printf "node n%d", a
+    for (b = 0; b < 1002; b++) printf " %s", (a != b && int(a / 2) == int(b / 2) ? "0.4" : "-")
+    print ""
+  }
+}' > pairs
+"$PROGRAM" pairs --duration 10s > out
+expect_line '1,002 nodes never moved past the threshold. Try a lower --threshold.'
+
 # Each node is waiting for 500,000 replies at once, which mustn't slow down its next ping.
 printf 'node a 0 1\nnode b 1 0\nroute a b -\n' > cut
 timeout 60 "$PROGRAM" cut --interval 10us --duration 10s > out
