@@ -8,8 +8,6 @@
   only a few is still near the origin, and looks close: in the example, with 97% loss on São Paulo's
   routes, it's Frankfurt's first choice, at about 50ms for an actual 143ms. The alternative is a
   least confidence or count of replies.
-- **Should the default threshold follow the table's scale?** It's always 2ms. If every delay is
-  below that, nothing may ever be published, and the mirrors then tie at 0 and go by node number.
 - **May a swap under rule 8 jump over a line that competes with one of the two?** It's taken not
   to. Of `loss 10% a b`, `loss 20% a b` and `loss 0%`, swapping the first and the last also reverses
   the two for the same route. The last of those still wins, so the report changes.
@@ -50,6 +48,8 @@
 - A reply that arrives exactly at the timeout counts. A move of exactly the threshold isn't
   published, and nor is one within a nanosecond of it, which allows for rounding. The `updates`
   column counts how often a node published.
+- If any nodes counted a reply but have 0 updates, the summary's last line says how many, and
+  advises a lower `--threshold`. It does so even if that's 0s already, and the exit code is still 0.
 - All nodes start at the origin, and each one's first move swerves at random, so that they spread
   out in all three dimensions.
 - A message takes half of its route's round trip, as that was when it was sent. A duplicate trails

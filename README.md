@@ -19,6 +19,11 @@ The first run ends like this, since a cut cable has made Seoul's route to Tokyo 
     seoul  tokyo  singapore    190.000    146.000
     seoul  tokyo  mumbai       190.000    189.000
 
+The threshold, which is 2ms by default, has to be small beside the table's delays. Predictions use
+the published coordinates, so they mean nothing if the nodes never move far enough to publish. The
+summary at the top of the report says how many counted a reply but never did. For delays of a few
+milliseconds or less, try `--threshold 0s`.
+
 It exits with 1 for a mistake in the scenario, 2 for a wrong option or a file that can't be read,
 and 3 if the report couldn't be written.
 

@@ -25,6 +25,11 @@ pub fn summary(plan: Plan, run: Simulation) -> Text {
     text += "The run ended before {counted(run.changes_after_end, "change", "changes")} in the scenario.\n"
   }
 
+  unmoved = run.nodes.count(node => node.replies_counted > 0 and node.publications == 0)
+  if unmoved > 0 {
+    text += "{counted(unmoved, "node", "nodes")} never moved past the threshold. Try a lower --threshold.\n"
+  }
+
   text
 }
 
