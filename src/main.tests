@@ -828,3 +828,20 @@ test "a coordinate just below zero prints as 0.0" with scenarios {
 
     """
 }
+
+// Delays of up to about 2ms leave many of the coordinates near zero, on either side.
+test "whatever rounds to zero prints as 0.0, and every other coordinate as it rounds" (
+  delays: [u8; 3],
+  seconds: u8,
+  seed: Int,
+) {
+  (ab, ac, bc) = (F64(delays[0]) / 100.0, F64(delays[1]) / 100.0, F64(delays[2]) / 100.0)
+  given = scenario.parse("node a 0 {ab} {ac}\nnode b {ab} 0 {bc}\nnode c {ac} {bc} 0")
+  run = simulation.run(given, Plan { ..usual, duration: (Int(seconds) + 1) * 1s, seed })
+  for id, row in rows_under("Published coordinates", report.coordinates(given.names, run)) {
+    space.Coordinate { position, height } = run.nodes[id].published
+    for column, value in [position.x, position.y, position.z, height] {
+      expect row[2 + column] == if value.abs() < 0.05 { "0.0" } else { value.to_fixed(1) }
+    }
+  }
+}
