@@ -59,6 +59,7 @@
   after the end isn't made, and the report says so.
 - Actual delays, errors and triples use the table as it is at the end. A pair with no route is left
   out of the errors and the triples.
+- A coordinate that rounds to zero prints as `0.0`, with no sign.
 - Predictions are rounded to the microsecond before they're compared.
 - Recommendations follow the prediction alone, so a mirror whose route is cut can be listed. Its
   actual delay shows as `no route`. A mirror is never recommended to itself.

@@ -293,6 +293,10 @@ fn Published.follow(edit self, working: space.Coordinate, threshold: F64) {
   if @coordinate != before { @updates += 1 }
 }
 
+fn as_printed(length: F64) -> Text {
+  if length.abs() < 0.05 { "0.0" } else { length.to_fixed(1) }
+}
+
 // A node gets at most one reply in each second, so ever longer runs show every move that it makes.
 test "the table of coordinates follows the threshold rule, second by second" with scenarios {
   limit = each(0.0, 0.7, 3.3, 9.0)
@@ -308,10 +312,10 @@ test "the table of coordinates follows the threshold rule, second by second" wit
         expected.push([
           "{id}",
           given.names[id],
-          coordinate.position.x.to_fixed(1),
-          coordinate.position.y.to_fixed(1),
-          coordinate.position.z.to_fixed(1),
-          coordinate.height.to_fixed(1),
+          as_printed(coordinate.position.x),
+          as_printed(coordinate.position.y),
+          as_printed(coordinate.position.z),
+          as_printed(coordinate.height),
           member.working.confidence.to_fixed(2),
           "{member.replies_counted}",
           "{updates}",
@@ -841,7 +845,7 @@ test "whatever rounds to zero prints as 0.0, and every other coordinate as it ro
   for id, row in rows_under("Published coordinates", report.coordinates(given.names, run)) {
     space.Coordinate { position, height } = run.nodes[id].published
     for column, value in [position.x, position.y, position.z, height] {
-      expect row[2 + column] == if value.abs() < 0.05 { "0.0" } else { value.to_fixed(1) }
+      expect row[2 + column] == as_printed(value)
     }
   }
 }

@@ -11,6 +11,12 @@ import ./triples { Findings }
 // Nothing is rounded off, so two delays that look tied are tied.
 fn milliseconds(delay: Duration) -> Text { decimal.text(delay.micros(), 3) }
 
+// Calling `round_to` first would drop the sign of a zero too, but it rounds some near ties wrongly.
+fn tenths(length: F64) -> Text {
+  text = length.to_fixed(1)
+  if text == "-0.0" { "0.0" } else { text }
+}
+
 fn counted(count: Int, one: Str, many: Str) -> Text {
   "{count.with_commas()} {if count == 1 { one } else { many }}"
 }
@@ -41,10 +47,10 @@ pub fn coordinates(names: [Text], run: Simulation) -> Text {
     rows.push([
       "{node.id}",
       names[node.id],
-      node.published.position.x.to_fixed(1),
-      node.published.position.y.to_fixed(1),
-      node.published.position.z.to_fixed(1),
-      node.published.height.to_fixed(1),
+      tenths(node.published.position.x),
+      tenths(node.published.position.y),
+      tenths(node.published.position.z),
+      tenths(node.published.height),
       node.working.confidence.to_fixed(2),
       node.replies_counted.with_commas(),
       node.publications.with_commas(),
