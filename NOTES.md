@@ -1,27 +1,8 @@
 # Notes
 ## Open questions
-- **Should a mirror that a client can't reach be recommended?** It is, since SPEC.md says that
-  recommendations follow predicted delay. Between two groups of nodes with no route from one to the
-  other, the prediction means nothing, and a client can get only unreachable mirrors. Leaving them
-  out would mean looking at the true table.
-- **How much does a node have to measure before it's trusted?** One reply. A mirror that has had
-  only a few is still near the origin, and looks close: in the example, with 97% loss on São Paulo's
-  routes, it's Frankfurt's first choice, at about 50ms for an actual 143ms. The alternative is a
-  least confidence or count of replies.
 - **May a swap under rule 8 jump over a line that competes with one of the two?** It's taken not
   to. Of `loss 10% a b`, `loss 20% a b` and `loss 0%`, swapping the first and the last also reverses
   the two for the same route. The last of those still wins, so the report changes.
-- **Does the threshold cover the height?** SPEC.md only speaks of the position. The height is
-  published by the same rule, but separately, so a change of height never republishes the position.
-- **Which positions do predictions use?** Recommendations and the reported errors use the published
-  ones, since that's all that a client could look up. The springs use the working ones, so rule
-  4 is about those. A published prediction lags, and can get worse when it catches up.
-- **What is predicted for a node that never got a reply?** Nothing. It still sits at its starting
-  point, where it would look close to everyone. So it isn't recommended, and gets no
-  recommendations.
-- **How fine is a delay?** The clock counts microseconds, so a delay with more than three decimals
-  is rounded up. That never makes an impossible triple out of delays that fit, but it can hide one
-  whose detour saves under 2 microseconds. The table is checked for symmetry after that rounding.
 
 ## Rules that must always hold
 1. A reply counts at most once, and only against the ping that caused it. Any other reply changes
@@ -30,7 +11,8 @@
    left out is better than one that's listed.
 3. A node's published position changes only after its working position has moved past the
    threshold, and it does change once that's by more than a nanosecond.
-4. A measurement never makes my prediction for that neighbor worse, and no height is negative.
+4. A measurement never makes my working prediction for that neighbor worse, and no height is
+   negative.
 5. A triple is reported only if no geometry could fit its delays, and every such triple is counted.
    A listed triple has the table's delays, is listed once, and is worse than any that's left out.
 6. The same file, options and seed give the same report.
@@ -48,10 +30,15 @@
 - A reply that arrives exactly at the timeout counts. A move of exactly the threshold isn't
   published, and nor is one within a nanosecond of it, which allows for rounding. The `updates`
   column counts how often a node published.
+- The height is published by the same threshold as the position, but separately, so a change of
+  height never republishes the position.
 - If any nodes counted a reply but have 0 updates, the summary's last line says how many, and
   advises a lower `--threshold`. It does so even if that's 0s already, and the exit code is still 0.
 - All nodes start at the origin, and each one's first move swerves at random, so that they spread
   out in all three dimensions.
+- Delays are rounded up to the microsecond, and the table is checked for symmetry after that. It
+  never makes an impossible triple out of delays that fit, but can hide one whose detour saves under
+  2 microseconds.
 - A message takes half of its route's round trip, as that was when it was sent. A duplicate trails
   its original by up to a round trip, and a repeated ping is answered again.
 - Of two changes at the same time to the same route's delay, the last in the file wins.
@@ -60,9 +47,14 @@
 - Actual delays, errors and triples use the table as it is at the end. A pair with no route is left
   out of the errors and the triples.
 - A coordinate that rounds to zero prints as `0.0`, with no sign.
+- Recommendations and the reported errors use the published coordinates. The springs use the working
+  ones, which rule 4 is about. A published prediction lags, and can get worse when it catches up.
+- One counted reply is enough for a prediction. A node with none has no prediction, so it isn't
+  recommended, and gets no recommendations.
 - Predictions are rounded to the microsecond before they're compared.
-- Recommendations follow the prediction alone, so a mirror whose route is cut can be listed. Its
-  actual delay shows as `no route`. A mirror is never recommended to itself.
+- Recommendations follow the prediction alone, so a mirror with no route can be listed, even ahead
+  of one that has a route. Its actual delay shows as `no route`. A mirror is never recommended to
+  itself.
 - A pair counts as `pinged` if either end sent the other a ping, even one that was lost.
 - An error is the absolute difference. The median and the 90% are the least errors that those
   shares of the pairs don't exceed.
