@@ -1,12 +1,10 @@
 # Notes
 ## Open questions
-- **May a swap under rule 8 jump over a line that competes with one of the two?** It's taken not
-  to. Of `loss 10% a b`, `loss 20% a b` and `loss 0%`, swapping the first and the last also reverses
-  the two for the same route. The last of those still wins, so the report changes.
+None.
 
 ## Rules that must always hold
-1. A reply counts at most once, and only against the ping that caused it. Any other reply changes
-   nothing.
+1. A reply counts at most once, and only against the ping or probe that caused it. Any other
+   reply changes nothing.
 2. My mirrors are listed by predicted delay, with ties settled by node number, and no mirror that's
    left out is better than one that's listed.
 3. A node's published position changes only after its working position has moved past the
@@ -16,10 +14,13 @@
 5. A triple is reported only if no geometry could fit its delays, and every such triple is counted.
    A listed triple has the table's delays, is listed once, and is worse than any that's left out.
 6. The same file, options and seed give the same report.
-7. A node pings only nodes that the scenario gives it a route to, and has as many neighbors as those
-   and `--neighbors` allow.
+7. A node pings or probes only nodes that the scenario gives it a route to, and has as many
+   neighbors as those and `--neighbors` allow.
 8. Swapping a single route's rate with one for every route, at the same time, never changes the
-   report.
+   report, unless the swap also reverses two competing lines. Of those, the last still wins.
+9. A node's chosen mirror answered one of its probes in time, and none that answered it measured
+   quicker. Ties are settled by node number.
+10. Apart from its two sections, `--probe` changes nothing in the report.
 
 ## Other rules
 - A node's neighbors are chosen at random from the seed, among the nodes that it has a route to at
@@ -61,3 +62,20 @@
 - The worst predictions are listed by error, and then by node number.
 - Triples are listed by how much the detour saves, and then by node number.
 - `--duration`, `--interval` and `--timeout` can be up to 1,000 years, so that the clock can't run out.
+  Probing works with any of those timeouts, however many mirrors fail to answer.
+- Probing starts after the run's last messages have arrived. Each node goes down its
+  recommendations, past `--top` if need be, until `--probe` mirrors have answered or the list ends.
+- A probe is a ping over the network as it is at the end. It's timed to its first reply, which counts
+  up to exactly the timeout. If only a duplicate gets an answer through, the probe measures more
+  than the route's delay.
+- A mirror gets up to three probes, each after the last has timed out. A late reply to an earlier
+  one is no answer, and isn't among the `answered`.
+- A mirror that the node never had a route to, in the sense used for neighbors, gets no probe. One
+  whose route was cut does.
+- The probes' losses and duplicates come from the seed, and can fall differently with another
+  `--probe`.
+- A mirror is in reach of another node if, at the end, their route has a delay no longer than the
+  timeout and a loss under 100%. Only nodes with a mirror in reach are judged, even if it has no
+  prediction. A pick has `failed` if there's none, or it's out of reach.
+- A pick's extra delay is its actual delay less that of the nearest mirror in reach. The mean, which
+  is rounded down to the microsecond, the 90% and the worst cover all the picks that didn't fail.
