@@ -24,7 +24,7 @@ pub type Simulation {
   pub readonly replies_ignored: Size = 0,
   pub readonly changes_after_end: Size,
   contacts: Set<(NodeId, NodeId)> = Set(),  // Each is a node and one that it has pinged.
-  network: Network,
+  pub readonly network: Network,
 }
 
 // The true delays, with the route changes that have been made.
@@ -86,7 +86,7 @@ spec fn adds_route(changes: [ScheduledChange], end: Duration, a: Int, b: Int) ->
 }
 
 // Whether the table gives two nodes a delay, or a change does before the end of the run.
-spec fn has_route(scenario: Scenario, end: Duration, a: Int, b: Int) -> Bool {
+pub spec fn has_route(scenario: Scenario, end: Duration, a: Int, b: Int) -> Bool {
   rows = scenario.delays.rows
   0 <= a < rows.size
     and 0 <= b < rows.size
@@ -127,7 +127,7 @@ fn choose_neighbors(scenario: Scenario, plan: Plan) -> List<List<NodeId>> {
 }
 
 // Returns the table with the routes that are added before the end, and without any being cut.
-fn all_routes(scenario: Scenario, end: Duration) -> DelayTable {
+pub fn all_routes(scenario: Scenario, end: Duration) -> DelayTable {
   var routes = scenario.delays
   for at, scheduled in scenario.changes {
     invariant routes.nodes() == scenario.delays.nodes()

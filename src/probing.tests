@@ -1,0 +1,145 @@
+import ./simulation { grid, usual }
+
+fn plan_with(timeout: Duration, seed: Int = 1) -> Plan {
+  Plan { ..usual, duration: 10s, seed, settings: node.Settings { timeout, threshold: 0s } }
+}
+
+fn probe(text: Str, plan: Plan, wanted: Size) -> List<Prober> {
+  given = scenario.parse(text)
+  run(given, plan, simulation.run(given, plan), wanted)
+}
+
+// 30 nodes that are all 10ms apart, and all have predictions, when `changes` are made at the end.
+fn crowd_with(changes: [Str]) -> Text {
+  rows = List.filled_by(30, a => {
+    cells = List.filled_by(30, b => if a == b { "0" } else { "10" })
+    "node n{a} {cells.join(" ")}\n"
+  })
+
+  rows.join("") + changes.map(change => "at 9999999us {change}\n").join("")
+}
+
+const longest = 1000 * 365 * 24h
+
+test "where nothing answers, every mirror gets three probes, whatever the timeout" {
+  for prober in probe(crowd_with(["loss 100%"]), plan_with(each(10ms, 5s, longest)), 1) {
+    expect prober.probes_sent == 29 * 3 and prober.chosen is none
+  }
+}
+
+// The timeouts before it add up to 84,000 years, which is more than a Duration holds.
+test "the last mirror is timed exactly, after the longest timeouts at all the others" {
+  plan = plan_with(longest)
+  last = mirrors.recommend(
+    simulation.run(scenario.parse(crowd_with([])), plan).nodes,
+    Set.of(List.filled_by(30, id => id)),
+    0,
+    29,
+  )[28].mirror
+  prober = probe(crowd_with(["loss 100%", "loss 0% n0 n{last}"]), plan, 1)[0]
+  expect prober.chosen?.mirror == last and prober.chosen?.measured == 10ms
+  expect prober.probes_sent == 28 * 3 + 1
+}
+
+// Half of the probes get through both ways, so 7 in 8 mirrors answer, after 1.75 probes on average.
+test "a probe that's lost is sent again, and the new one is timed from when it was sent" {
+  probers = probe(crowd_with(["loss 29.3%"]), plan_with(5s, seed: each(1..4)), 29)
+  expect probers.all(prober => prober.chosen?.measured == 10ms)
+  expect 725 <= probers.sum(prober => prober.probes_answered) <= 795  // of 870
+  expect 1450 <= probers.sum(prober => prober.probes_sent) <= 1595
+}
+
+test "a probe that's answered only by way of a duplicate measures more than the delay" {
+  text = crowd_with(["loss 50%", "duplicate 100%"])
+  timeout = each(15ms, 5s)
+  times = probe(text, plan_with(timeout), 1).filter_map(prober => prober.chosen?.measured)
+  expect times.size == 30 and times.all(time => 10ms <= time <= min(timeout, 20ms))
+  expect times.has(10ms) and times.any(time => time > 10ms)
+}
+
+test "with every mirror probed on a perfect network, each node chooses its nearest" {
+  table = scenario.parse(grid()).delays
+  for client, prober in probe(grid(), plan_with(5s), 1000) {
+    expect prober.probes_sent == 29 and prober.probes_answered == 29
+    expect prober.chosen?.measured == table.rows[client].filter_map(delay => delay).min()
+  }
+}
+
+// A world of five nodes, with so few delays that they often tie, or equal the timeout. A route's
+// loss is all or nothing, so a model can tell what each probe will do.
+pub type Millis = u8 where it <= 7
+type Late = unchanged | rerouted(Millis) | cut | lossy | rerouted_too_late(Millis)
+pub data Route { delay: Millis?, late: Late }
+pub data World { routes: [Route; 10], is_client: [Bool; 4], is_doubled: Bool, timeout: Millis }
+
+fn World.route(self, a: NodeId, b: NodeId) -> Route {
+  @routes[max(a, b) * (max(a, b) - 1) / 2 + min(a, b)]
+}
+
+pub fn World.is_mirror(self, id: NodeId) -> Bool { id == 4 or not @is_client[id] }
+pub fn World.plan(self) -> Plan { plan_with((Int(@timeout) + 1) * 1ms) }
+
+pub fn World.text(self) -> Text {
+  var text = if @is_doubled { "duplicate 100%\n" } else { "" }
+  for a in 0..5 {
+    cells = List.filled_by(5, b => {
+      if a != b and @route(a, b).delay is some(delay) { "{delay}" } else { "-" }
+    })
+
+    text += "node {a} {cells.join(" ")}\n"
+    if @is_mirror(a) { text += "mirrors {a}\n" }
+    for b in 0..a {
+      text += match @route(a, b).late {
+        :unchanged => ""
+        :rerouted(delay) => "at 9s route {a} {b} {delay}\n"
+        :cut => "at 9s route {a} {b} -\n"
+        :lossy => "at 9s loss 100% {a} {b}\n"
+        :rerouted_too_late(delay) => "at 10s route {a} {b} {delay}\n"
+      }
+    }
+  }
+
+  text
+}
+
+// The delay at the end, if a probe would be answered in time.
+pub fn World.reach(self, a: NodeId, b: NodeId) -> Duration? {
+  route = @route(a, b)
+  delay = match route.late {
+    :unchanged | :rerouted_too_late(_) => try route.delay
+    :rerouted(changed) => changed
+    :cut | :lossy => return none
+  }
+
+  if delay > @timeout + 1 { return none }
+  Int(delay) * 1ms
+}
+
+// The model is written from the ticket, and shares only the list of recommendations with the code.
+test "probing agrees with a model that has no clock and no messages" (world: World, few: Millis) {
+  wanted = Int(few) % 4 + 1
+  given = scenario.parse(world.text())
+  done = simulation.run(given, world.plan())
+  probers = run(given, world.plan(), done, wanted)
+  expect probers.size == 5
+  for client, prober in probers {
+    var sent = 0, answers = List<(Duration, NodeId)>()
+    for pick in mirrors.recommend(done.nodes, given.mirrors, client, 99) {
+      route = world.route(client, pick.mirror)
+      if answers.size == wanted or (route.delay is none and route.late is not :rerouted(_)) {
+        continue
+      }
+
+      if world.reach(client, pick.mirror) is some(delay) {
+        answers.push((delay, pick.mirror))
+        sent += 1
+      } else {
+        sent += 3
+      }
+    }
+
+    expect prober.probes_sent == sent and prober.probes_answered == answers.size
+    expect prober.chosen?.measured == answers.min().map(best => best.0)
+    expect prober.chosen?.mirror == answers.min().map(best => best.1)
+  }
+}
