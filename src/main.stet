@@ -4,6 +4,7 @@ import io
 import system
 import ./mirrors
 import ./node
+import ./probing
 import ./report
 import ./scenario { Scenario }
 import ./simulation { PositiveCount, Period, Plan }
@@ -21,6 +22,7 @@ data Options {
   neighbors: PositiveCount = 16,  // how many others each node pings
   seed: Int = 1,  // chooses the neighbors and the losses
   top: PositiveCount = 2,  // how many mirrors to recommend to each node
+  probe: Size = 0,  // how many mirrors each node measures before it chooses one
   errors: Size = 5,  // how many of the worst predictions to list
   triples: Size = 5,  // how many impossible triples to list
 }
@@ -40,10 +42,15 @@ fn simulate_and_report(given: Scenario, options: Options) -> Text uses nothing {
       and plan.settings.threshold == options.threshold
   }
 
-  claim before mirrors.recommend(_, offered, _, limit) {
-    identical(offered, given.mirrors) and limit == options.top
+  claim before probing.run(probed, plan, done, wanted) {
+    identical(probed, given)
+      and wanted == options.probe
+      and last simulation.run(_, plan) returned made
+      and identical(done, made)
   }
 
+  claim before mirrors.recommend(_, offered, _, _) { identical(offered, given.mirrors) }
+  claim before report.recommendations(_, _, limit) { limit == options.top }
   claim before report.prediction_errors(_, _, limit) { limit == options.errors }
   claim before triples.find(_, limit) { limit == options.triples }
 
@@ -56,13 +63,18 @@ fn simulate_and_report(given: Scenario, options: Options) -> Text uses nothing {
   }
 
   run = simulation.run(given, plan)
-  sections = [
+  var sections: List<Text> = [
     report.summary(plan, run),
     report.coordinates(given.names, run),
     report.recommendations(given, run, options.top),
-    report.prediction_errors(given.names, run, options.errors),
-    report.impossible_triples(given.names, triples.find(run.delays(), options.triples)),
   ]
+  if options.probe > 0 {
+    probers = probing.run(given, plan, run, options.probe)
+    sections.push(report.chosen_mirrors(given.names, probers))
+  }
+
+  sections.push(report.prediction_errors(given.names, run, options.errors))
+  sections.push(report.impossible_triples(given.names, triples.find(run.delays(), options.triples)))
   sections.join("\n")
 }
 

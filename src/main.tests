@@ -849,3 +849,64 @@ test "whatever rounds to zero prints as 0.0, and every other coordinate as it ro
     }
   }
 }
+
+test "--probe 0 adds no section" with scenarios {
+  input = """
+    node a 0 10
+    node b 10 0
+    """
+  options = "--duration 10s --probe 0 --errors 0 --triples 0"
+  expect report_of(input, options) == """
+    2 nodes sent 20 pings in 10s.
+    Replies: 20 counted, 0 ignored as repeated or late.
+
+    Published coordinates
+    #  node  x ms  y ms  z ms  height ms  confidence  replies  updates
+    0  a      0.6   0.5   1.9        2.1        0.53       10        2
+    1  b     -1.4  -1.0  -1.3        2.1        0.55       10        2
+
+    Recommended mirrors
+    node  mirror  predicted ms  actual ms
+    a     b              8.207     10.000
+    b     a              8.207     10.000
+
+    Prediction errors
+    pairs         count  median ms  90% ms  worst ms
+    pinged            1      1.793   1.793     1.793
+    never pinged      0
+
+    Triples that no geometry could fit: 0
+
+    """
+}
+
+test "a bad --probe is refused as a bad --errors is" with scenarios {
+  value = each("-1", "x", "1.5", "99999999999999999999", "72057594037927937")
+  with_tool(() => {
+    message = run_command("triangle --errors {value}").stderr.replace("--errors", "--probe")
+    expect run_command("triangle --probe {value}")
+      == CommandResult { exit_code: 2, stderr: message }
+  })
+}
+
+test "each node has a row for its chosen mirror, and the probes are totaled" with scenarios {
+  expect report_of(pair + "mirrors a", "--duration 10s --probe 1").contains("""
+
+    Chosen mirrors
+    node  mirror  measured ms  probes
+    a     (none)            -       0
+    b     a            32.000       1
+    Probes: 1 sent, 1 answered.
+
+    """)
+  expect report_of(grid() + "at 2s loss 100%", "--duration 3s --probe 1")
+    .contains("\nProbes: 2,610 sent, 0 answered.\n")
+}
+
+test "--probe changes nothing else in the report" with scenarios {
+  input = world.utf8_lossy() + each("", "loss 30%\nduplicate 50%", "at 15s loss 100%")
+  options = "--duration 20s --neighbors 3 {each("", "--timeout 100ms --top 1 --seed 2")}"
+  sections = report_of(input, "{options} --probe {each(1, 3, 100)}").split_text("\n\n").list()
+  expect sections[3].starts_with("Chosen mirrors\n")
+  expect (copy sections[..3] + sections[4..]).join("\n\n") == report_of(input, options)
+}

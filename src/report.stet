@@ -4,6 +4,7 @@ import time
 import unicode
 import ./accuracy { Comparison }
 import ./mirrors
+import ./prober { Prober }
 import ./scenario { Scenario }
 import ./simulation { Plan, Simulation }
 import ./triples { Findings }
@@ -71,6 +72,8 @@ pub fn coordinates(names: [Text], run: Simulation) -> Text {
 }
 
 pub fn recommendations(given: Scenario, run: Simulation, limit: Size) -> Text {
+  claim before mirrors.recommend(_, _, _, most) { most == limit }
+
   var rows: List<List<Text>> = [["node", "mirror", "predicted ms", "actual ms"]]
   for client, name in given.names {
     picks = mirrors.recommend(run.nodes, given.mirrors, client, limit)
@@ -92,6 +95,23 @@ pub fn recommendations(given: Scenario, run: Simulation, limit: Size) -> Text {
   }
 
   "Recommended mirrors\n" + unicode.format_table(rows, [:left, :left, :right, :right])
+}
+
+pub fn chosen_mirrors(names: [Text], probers: [Prober]) -> Text {
+  var rows: List<List<Text>> = [["node", "mirror", "measured ms", "probes"]]
+  for prober in probers {
+    (name, probes) = (names[prober.id], prober.probes_sent.with_commas())
+    rows.push(match prober.chosen {
+      some(answer) => [name, names[answer.mirror], milliseconds(answer.measured), probes]
+      none => [name, "(none)", "-", probes]
+    })
+  }
+
+  sent = probers.sum(prober => prober.probes_sent).with_commas()
+  answered = probers.sum(prober => prober.probes_answered).with_commas()
+  "Chosen mirrors\n"
+    + unicode.format_table(rows, [:left, :left, :right, :right])
+    + "Probes: {sent} sent, {answered} answered.\n"
 }
 
 pub fn prediction_errors(names: [Text], run: Simulation, limit: Size) -> Text {
