@@ -1,6 +1,7 @@
-// Compares what the nodes predict with the true delays.
+// Compares what the nodes predict, and the mirrors that they pick, with the true delays.
 import ./delays { DelayTable }
 import ./mirrors
+import ./network { Network }
 import ./node { Node, NodeId }
 
 pub data Comparison { a: NodeId, b: NodeId, predicted: Duration, actual: Duration }
@@ -29,6 +30,43 @@ pub fn summarize(pairs: [Comparison]) -> Errors? {
   errors = pairs.map(pair => pair.error()).sorted()
   worst = try errors.last()
   Errors { median: percentile(errors, 50), ninetieth: percentile(errors, 90), worst }
+}
+
+// How much further than the nearest mirror some picks were.
+pub data ExtraDelay { mean: Duration, ninetieth: Duration, worst: Duration }
+
+// `extra` covers the nearest and the further picks, and is none if there aren't any.
+pub data Verdict { nearest: Size, further: Size, failed: Size, extra: ExtraDelay? }
+
+// `picks` has each node's mirror. Only the nodes that have a mirror in reach are judged.
+pub fn judge(
+  picks: [NodeId?],
+  offered: Set<NodeId>,
+  network: Network,
+  timeout: Duration,
+) -> Verdict {
+  var extras = List<Duration>(), failed = 0
+  for client, pick in picks {
+    others = offered.filter(mirror => mirror != client)
+    least = others.filter_map(mirror => network.reach(client, mirror, timeout)).min() else continue
+    if pick is some(mirror) and network.reach(client, mirror, timeout) is some(delay) {
+      extras.push(delay - least)
+    } else {
+      failed += 1
+    }
+  }
+
+  extras.sort()
+  Verdict {
+    nearest: extras.count(extra => extra == 0s),
+    further: extras.count(extra => extra != 0s),
+    failed,
+    extra: extras.last().map(worst => ExtraDelay {
+      mean: extras.sum(extra => extra.micros()) / extras.size * 1us,
+      ninetieth: percentile(extras, 90),
+      worst,
+    }),
+  }
 }
 
 // The least error that at least this share of the sorted errors don't exceed.

@@ -1,5 +1,9 @@
+import random
 import ./delays { table_of }
 import ./mirrors { nodes_that_measured }
+import ./probing { Millis, World }
+import ./scenario
+import ./simulation
 
 test "pairs are compared if they have a route and a prediction, and the worst is first" {
   nodes = nodes_that_measured([0ms, 80ms, 160ms, none, 240ms])
@@ -51,4 +55,59 @@ test "the statistics follow their definitions for every count up to 120" {
   for count in 0..=120 {
     expect_defined_summary(List.filled_by(count, at => count - at))
   }
+}
+
+// Every client is 1ms from mirror 0, and picks mirror 1, which is further by so many microseconds.
+fn verdict_on(extras: List<Int>) -> Verdict {
+  var delays = DelayTable.new(2 + extras.size), picks: List<NodeId?> = [none, none]
+  for at, extra in extras {
+    delays.set(2 + at, 0, 1ms)
+    delays.set(2 + at, 1, 1ms + extra * 1us)
+    picks.push(1)
+  }
+
+  judge(picks, Set.of([0, 1]), Network.new(delays, [], random.new(1)), 2ms)
+}
+
+test "the mean is rounded down, and covers the nearest picks but not the failed ones" {
+  expect verdict_on([1001]) == Verdict { nearest: 0, further: 0, failed: 1, extra: none }
+  expect verdict_on([1000, 0, 1001, 1, 2, 3, 4, 5, 6, 8, 0]) == Verdict {
+    nearest: 2,
+    further: 8,
+    failed: 1,
+    extra: ExtraDelay { mean: 102us, ninetieth: 8us, worst: 1ms },
+  }
+}
+
+test "a mirror is in reach at any loss under 100%" {
+  (loss, judged) = each(("99.99999999999999%", 1), ("100%", 0))
+  given = scenario.parse("node a 0 1\nnode b 1 0\nmirrors b\nloss {loss}")
+  network = simulation.run(given, simulation.usual).network
+  expect judge([1, none], given.mirrors, network, 1ms).nearest == judged
+}
+
+test "picks are judged as the definitions say" (world: World, drawn: [Millis; 5]) {
+  var picks = List<NodeId?>(), extras = List<Int>(), failed = 0
+  for client in 0..5 {
+    others = List.filled_by(5, id => id).filter(id => id != client and world.is_mirror(id))
+    pick = others.get(drawn[client] % 5).map(id => Size(id))
+    picks.push(pick)
+
+    in_reach = others.filter_map(mirror => world.reach(client, mirror))
+    if pick is some(mirror) and world.reach(client, mirror) is some(delay) {
+      extras.push(in_reach.map(other => (delay - other).micros()).max() else never)
+    } else if not in_reach.is_empty() {
+      failed += 1
+    }
+  }
+
+  given = scenario.parse(world.text())
+  network = simulation.run(given, world.plan()).network
+  verdict = judge(picks, given.mirrors, network, world.plan().settings.timeout)
+  expect verdict.nearest == extras.count(extra => extra == 0) and verdict.failed == failed
+  expect verdict.further == extras.count(extra => extra > 0)
+  expect verdict.extra?.mean.micros()
+    == if extras.is_empty() { none } else { extras.sum() / extras.size }
+  expect verdict.extra?.ninetieth.micros() == least_not_exceeded(extras, 90)
+  expect verdict.extra?.worst.micros() == extras.max()
 }

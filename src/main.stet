@@ -71,6 +71,7 @@ fn simulate_and_report(given: Scenario, options: Options) -> Text uses nothing {
   if options.probe > 0 {
     probers = probing.run(given, plan, run, options.probe)
     sections.push(report.chosen_mirrors(given.names, probers))
+    sections.push(report.extra_delay(given, plan, run, probers))
   }
 
   sections.push(report.prediction_errors(given.names, run, options.errors))

@@ -908,5 +908,18 @@ test "--probe changes nothing else in the report" with scenarios {
   options = "--duration 20s --neighbors 3 {each("", "--timeout 100ms --top 1 --seed 2")}"
   sections = report_of(input, "{options} --probe {each(1, 3, 100)}").split_text("\n\n").list()
   expect sections[3].starts_with("Chosen mirrors\n")
-  expect (copy sections[..3] + sections[4..]).join("\n\n") == report_of(input, options)
+  expect sections[4].starts_with("Extra delay over the nearest mirror\n")
+  expect (copy sections[..3] + sections[5..]).join("\n\n") == report_of(input, options)
+}
+
+test "a first recommendation and a choice are each judged by the actual delays" with scenarios {
+  // Nothing is published, so each node is recommended the lowest number first.
+  expect report_of(triangle, "--duration 10s --threshold 1h --probe 2").contains("""
+
+    Extra delay over the nearest mirror
+    pick         nearest  further  failed  mean ms  90% ms  worst ms
+    recommended        2        1       0    9.833  29.500    29.500
+    chosen             3        0       0    0.000   0.000     0.000
+
+    """)
 }

@@ -73,6 +73,12 @@ pub fn Network.advance(edit self, now: Duration) {
   }
 }
 
+// Returns the round trip between two nodes, if a ping could be answered within the timeout.
+pub fn Network.reach(self, a: NodeId, b: NodeId, timeout: Duration) -> Delay? {
+  delay = try @delays.between(a, b)
+  if delay <= timeout and @loss.probability(a, b) < 1.0 { delay } else { none }
+}
+
 pub fn Network.send(edit self, message: Message, now: Duration) {
   // It adds at most two copies of the message, unaltered, and neither arrives before it's sent.
   claim old @in_flight.size <= @in_flight.size <= old @in_flight.size + 2

@@ -2,7 +2,7 @@
 import decimal
 import time
 import unicode
-import ./accuracy { Comparison }
+import ./accuracy { Comparison, Verdict }
 import ./mirrors
 import ./prober { Prober }
 import ./scenario { Scenario }
@@ -112,6 +112,31 @@ pub fn chosen_mirrors(names: [Text], probers: [Prober]) -> Text {
   "Chosen mirrors\n"
     + unicode.format_table(rows, [:left, :left, :right, :right])
     + "Probes: {sent} sent, {answered} answered.\n"
+}
+
+pub fn extra_delay(given: Scenario, plan: Plan, run: Simulation, probers: [Prober]) -> Text {
+  recommended =
+    run.nodes.map(node => mirrors.recommend(run.nodes, given.mirrors, node.id, 1).first()?.mirror)
+  chosen = probers.map(prober => prober.chosen?.mirror)
+  timeout = plan.settings.timeout
+  rows: List<List<Text>> = [
+    ["pick", "nearest", "further", "failed", "mean ms", "90% ms", "worst ms"],
+    verdict_row("recommended", accuracy.judge(recommended, given.mirrors, run.network, timeout)),
+    verdict_row("chosen", accuracy.judge(chosen, given.mirrors, run.network, timeout)),
+  ]
+  "Extra delay over the nearest mirror\n"
+    + unicode.format_table(rows, [:left, :right, :right, :right, :right, :right, :right])
+}
+
+fn verdict_row(label: Str, verdict: Verdict) -> List<Text> {
+  counts: List<Text> = [
+    label,
+    verdict.nearest.with_commas(),
+    verdict.further.with_commas(),
+    verdict.failed.with_commas(),
+  ]
+  extra = verdict.extra else return counts
+  counts + [milliseconds(extra.mean), milliseconds(extra.ninetieth), milliseconds(extra.worst)]
 }
 
 pub fn prediction_errors(names: [Text], run: Simulation, limit: Size) -> Text {
