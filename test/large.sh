@@ -32,6 +32,26 @@ awk 'BEGIN {
 "$PROGRAM" pairs --duration 10s > out
 expect_line '1,002 nodes never moved past the threshold. Try a lower --threshold.'
 
+# 1,002 nodes that are 10ms apart, until every message is lost, or all but those on one route. The
+# timeouts that each node waits out add up to 3 million years.
+awk 'BEGIN {
+  for (a = 0; a < 1002; a++) {
+    printf "node n%d", a
+    for (b = 0; b < 1002; b++) printf " %d", (a == b ? 0 : 10)
+    print ""
+  }
+  print "at 5s loss 100%"
+}' > dead
+timeout 120 "$PROGRAM" dead --duration 10s --timeout 1000y --probe 3 > out
+expect_line 'Probes: 3,009,006 sent, 0 answered.'
+expect_line 'chosen             0        0       0'
+
+# Nothing is published, so n0 tries its mirrors by number, and only the last one answers.
+echo 'at 5s loss 0% n0 n1001' >> dead
+timeout 120 "$PROGRAM" dead --duration 10s --timeout 1000y --threshold 1h --probe 1 > out
+expect_line 'n0     n1001        10.000   3,001'
+expect_line 'chosen             2        0       0    0.000   0.000     0.000'
+
 # Each node is waiting for 500,000 replies at once, which mustn't slow down its next ping.
 printf 'node a 0 1\nnode b 1 0\nroute a b -\n' > cut
 timeout 60 "$PROGRAM" cut --interval 10us --duration 10s > out
