@@ -11,14 +11,25 @@ const probes_per_mirror = 3
 // Each node goes down all its recommendations until `wanted` mirrors have answered. Returns a
 // prober for each node.
 pub fn run(scenario: Scenario, plan: Plan, done: Simulation, wanted: Size) -> List<Prober> {
+  claim before Prober.probe(from, to, _) {
+    scenario.mirrors.has(to) and simulation.has_route(scenario, plan.duration, from.id, to)
+  }
+
+  claim result.size == done.nodes.size
+  claim every at, prober in result {
+    prober.id == done.nodes[at].id
+      and prober.timeout == done.nodes[at].settings.timeout
+      and prober.probes_answered <= wanted
+  }
+
   routes = simulation.all_routes(scenario, plan.duration)
   var network = copy done.network
   var probers = List<Prober>()
-  for client, member in done.nodes {
+  for member in done.nodes {
     var prober = Prober.new(member)
-    for pick in mirrors.recommend(done.nodes, scenario.mirrors, client, done.nodes.size) {
+    for pick in mirrors.recommend(done.nodes, scenario.mirrors, member.id, done.nodes.size) {
       if prober.probes_answered == wanted { break }
-      if routes.between(client, pick.mirror) is not none {
+      if routes.between(member.id, pick.mirror) is not none {
         try_mirror(edit prober, pick.mirror, done.nodes, edit network)
       }
     }
@@ -32,7 +43,17 @@ pub fn run(scenario: Scenario, plan: Plan, done: Simulation, wanted: Size) -> Li
 // The clock starts again from 0s for each mirror, since a list of long timeouts could run it out.
 // The network can't tell, because it has no changes left to make, and is empty in between.
 fn try_mirror(edit prober: Prober, mirror: NodeId, nodes: [Node], edit network: Network) {
+  claim old prober.probes_sent < prober.probes_sent <= old prober.probes_sent + 3
+  claim prober.probes_answered <= old prober.probes_answered + 1
+
+  // It gives up only after the third probe.
+  claim prober.probes_answered > old prober.probes_answered
+    or prober.probes_sent == old prober.probes_sent + 3
+
   for attempt in 0..probes_per_mirror {
+    invariant prober.probes_sent == old prober.probes_sent + attempt
+    invariant prober.probes_answered == old prober.probes_answered
+
     now = prober.timeout * attempt
     network.send(:ping(prober.probe(mirror, now)), now)
     deliver(edit prober, nodes, edit network, now + prober.timeout)
@@ -42,8 +63,16 @@ fn try_mirror(edit prober: Prober, mirror: NodeId, nodes: [Node], edit network: 
   deliver(edit prober, nodes, edit network, none)
 }
 
+spec fn answered_or_awaited(prober: Prober) -> Int {
+  prober.probes_answered + if prober.is_waiting() { 1 } else { 0 }
+}
+
 // Hands over each message that arrives by `limit`, or all of them if that's none.
 fn deliver(edit prober: Prober, nodes: [Node], edit network: Network, limit: Duration?) {
+  claim prober.probes_sent == old prober.probes_sent
+  claim answered_or_awaited(prober) == answered_or_awaited(old prober)
+  claim prober.probes_answered >= old prober.probes_answered
+
   while network.deliver(limit) is some(delivery) {
     match delivery.message {
       :ping(ping) => network.send(:reply(nodes[ping.to].answer(ping)), delivery.at)
