@@ -27,6 +27,35 @@ milliseconds or less, try `--threshold 0s`.
 It exits with 1 for a mistake in the scenario, 2 for a wrong option or a file that can't be read,
 and 3 if the report couldn't be written.
 
+## Probing
+A prediction can be wrong, and a recommended mirror can be dead. With `--probe N`, each node goes
+down its recommendations after the run, past `--top` if need be, until N mirrors have answered a
+probe. It chooses the one that measured quickest. A mirror that doesn't answer within `--timeout`
+gets up to three probes, and one that the node never had a route to gets none.
+
+    tmp/main examples/world.txt --probe 3
+
+This adds two sections to the report, and changes nothing else. The first has a row for each node:
+
+    Chosen mirrors
+    node       mirror     measured ms  probes
+    seattle    san-jose        20.000       3
+    ...
+    sydney     singapore       94.000       3
+    Probes: 73 sent, 72 answered.
+
+    Extra delay over the nearest mirror
+    pick         nearest  further  failed  mean ms  90% ms  worst ms
+    recommended       22        2       0    0.958   0.000    21.000
+    chosen            24        0       0    0.000   0.000     0.000
+
+The second judges each node's first recommendation, and its choice, by the actual delays. Here two
+cities were recommended a mirror up to 21ms further than their nearest, and probing put both right.
+
+A mirror is in reach if, at the end, its route has a delay no longer than the timeout and a loss
+under 100%. Only nodes with a mirror in reach are judged. `failed` counts those with no pick, or one
+that's out of reach, and the last three columns cover all the rest.
+
 ## The scenario file
     # A row of round trips for each node, in milliseconds. A dash means that there's no route.
     node london    0  70  15  230
@@ -67,6 +96,14 @@ about a second, and 2,000 with random delays take about 20 seconds and 240 MB.
   predicted delay and then of node number. A mirror that has a prediction is left out only if the
   list is full of better ones. Predictions come from the published coordinates, by arithmetic
   that's only tested.
+- **Probes.** A node probes only mirrors that it has a route to, in the same sense as for neighbors.
+  It sends a mirror at most three probes in a row, gives up only after the third, and counts no more
+  answers than `--probe`. It counts a reply exactly when that's the first to its latest probe, from
+  the mirror that was probed, and within the node's timeout, and times it from that probe. Any other
+  reply changes nothing. That it follows its recommendations in order, waits out each timeout and
+  doesn't stop early is only tested.
+- **Choosing.** A node's chosen mirror answered one of its probes in time. None that answered it
+  measured quicker, or as quick with a lower number. It chooses none only if none answered.
 - **Triples.** In each listed triple the detour is quicker than the direct route, and both delays
   are the table's. None is listed twice. They're in order of how much they save and then of node
   number, and one is left out only if the list is full of worse ones. The count of all such triples
@@ -75,9 +112,9 @@ about a second, and 2,000 with random delays take about 20 seconds and 240 MB.
 - **The network.** Sending a message queues at most two unaltered copies, and neither is due before
   it was sent. Each delivery takes one of the earliest off the queue. How long a message takes, and
   whether it's lost or doubled, is only tested.
-- **Options.** The command hands the scenario and each option unchanged to the simulation or the
-  list that it's for, and writes the resulting report unchanged. What the simulation and the
-  list of errors then do with their options is only tested.
+- **Options.** The command hands the scenario and each option unchanged to the simulation, the
+  probing or the list that it's for, and writes the resulting report unchanged. What the simulation,
+  the probing and the list of errors then do with their options is only tested, except as above.
 
 The compiler also checks that the simulation and the report can't read a clock or any random number
 that doesn't come from the seed. So the same file, options and seed give the same report.
@@ -96,6 +133,9 @@ The proofs stop short of the printed text, and don't say that a run finishes or 
   a route's own rate with one for every route leaves the report alone.
 - Reading the scenario, and that rounding its delays makes no impossible triples.
 - The errors and their statistics.
+- The loop that drives the probes, and the extra delays, against models with missing, cut and lossy
+  routes. Partial losses, and the longest timeout on a large table, have their own tests.
+- That `--probe` changes nothing in the report but its two sections.
 - All that's printed. The table of coordinates is compared with a model of the threshold rule, and
   the recommendations with that table.
 

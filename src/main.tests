@@ -455,6 +455,26 @@ test "the example ends as README.md says" with scenarios {
   })
 }
 
+test "probing the example goes as README.md says" with scenarios {
+  printed = report_of(world.utf8_lossy(), "--probe 3")
+  expect printed.contains("""
+    Chosen mirrors
+    node       mirror     measured ms  probes
+    seattle    san-jose        20.000       3
+
+    """)
+  expect printed.contains("""
+    sydney     singapore       94.000       3
+    Probes: 73 sent, 72 answered.
+
+    Extra delay over the nearest mirror
+    pick         nearest  further  failed  mean ms  90% ms  worst ms
+    recommended       22        2       0    0.958   0.000    21.000
+    chosen            24        0       0    0.000   0.000     0.000
+
+    """)
+}
+
 // Runs a scenario that has to succeed, and returns all that it printed.
 fn report_of(input: Str, options: Str) -> Text {
   var printed = ""
