@@ -63,19 +63,17 @@ None.
 - Triples are listed by how much the detour saves, and then by node number.
 - `--duration`, `--interval` and `--timeout` can be up to 1,000 years, so that the clock can't run out.
   Probing works with any of those timeouts, however many mirrors fail to answer.
-- Probing starts after the run's last messages have arrived. Each node goes down its
-  recommendations, past `--top` if need be, until `--probe` mirrors have answered or the list ends.
-- A probe is a ping over the network as it is at the end. It's timed to its first reply, which counts
-  up to exactly the timeout. If only a duplicate gets an answer through, the probe measures more
-  than the route's delay.
-- A mirror gets up to three probes, each after the last has timed out. A late reply to an earlier
+- Probing starts after the run's last messages have arrived. A probe is a ping over the network as
+  it is at the end. It's timed to its first reply, which counts up to exactly the timeout. If only a
+  duplicate gets an answer through, the probe can measure more than the route's delay.
+- A new probe goes to the same mirror only after the last has timed out. A late reply to an earlier
   one is no answer, and isn't among the `answered`.
-- A mirror that the node never had a route to, in the sense used for neighbors, gets no probe. One
-  whose route was cut does.
+- For probes, a node has a route in the same sense as for neighbors, so a mirror whose route was cut
+  is probed.
 - The probes' losses and duplicates come from the seed, and can fall differently with another
   `--probe`.
-- A mirror is in reach of another node if, at the end, their route has a delay no longer than the
-  timeout and a loss under 100%. Only nodes with a mirror in reach are judged, even if it has no
-  prediction. A pick has `failed` if there's none, or it's out of reach.
-- A pick's extra delay is its actual delay less that of the nearest mirror in reach. The mean, which
-  is rounded down to the microsecond, the 90% and the worst cover all the picks that didn't fail.
+- A node is judged even if the only mirrors in its reach have no prediction. It's never in reach of
+  itself.
+- A pick's extra delay is its actual delay less that of the nearest mirror in reach. The mean is
+  rounded down to the microsecond, and the 90% is as for the errors. If every pick failed, or no
+  node was judged, the row ends after `failed`.
