@@ -1,10 +1,12 @@
 # Notes
 ## Open questions
-None.
+- Should a restart publish the origin even when that's within the threshold of what the node last
+  published? SPEC.md and rule 3 forbid it, so it doesn't, and such a node's row isn't all zeros. The
+  node has no prediction either way, until it counts another reply.
 
 ## Rules that must always hold
 1. A reply counts at most once, and only against the ping or probe that caused it. Any other
-   reply changes nothing.
+   reply changes nothing. That holds across restarts too.
 2. My mirrors are listed by predicted delay, with ties settled by node number, and no mirror that's
    left out is better than one that's listed.
 3. A node's published position changes only after its working position has moved past the
@@ -21,6 +23,8 @@ None.
 9. A node's chosen mirror answered one of its probes in time, and none that answered it measured
    quicker. Ties are settled by node number.
 10. Apart from its two sections, `--probe` changes nothing in the report.
+11. A node that has counted no reply since it last restarted is never recommended or chosen.
+12. Restarts play no part in the report of a scenario that has none, or has them only at 0s.
 
 ## Other rules
 - A node's neighbors are chosen at random from the seed, among the nodes that it has a route to at
@@ -36,7 +40,15 @@ None.
 - If any nodes counted a reply but have 0 updates, the summary's last line says how many, and
   advises a lower `--threshold`. It does so even if that's 0s already, and the exit code is still 0.
 - All nodes start at the origin, and each one's first move swerves at random, so that they spread
-  out in all three dimensions.
+  out in all three dimensions. So does its first move after a restart, in a new direction.
+- A restart puts a node's working position at the origin, and its working height and confidence at
+  0. Those are published at once, by the usual threshold, and a change counts as one update.
+- A restart takes no time, and comes before whatever the node sends or receives at the same time.
+  The node keeps its number, its neighbors and its turns, and a mirror is still a mirror. The counts
+  of pings, replies and updates, and which pairs were `pinged`, cover the whole run.
+- A node that restarts forgets the pings that it was waiting for, so their replies are among those
+  `ignored as repeated or late`. What it had already sent still arrives, and a reply among that
+  counts, with the coordinates that it was sent with.
 - Delays are rounded up to the microsecond, and the table is checked for symmetry after that. It
   never makes an impossible triple out of delays that fit, but can hide one whose detour saves under
   2 microseconds.
@@ -50,8 +62,8 @@ None.
 - A coordinate that rounds to zero prints as `0.0`, with no sign.
 - Recommendations and the reported errors use the published coordinates. The springs use the working
   ones, which rule 4 is about. A published prediction lags, and can get worse when it catches up.
-- One counted reply is enough for a prediction. A node with none has no prediction, so it isn't
-  recommended, and gets no recommendations.
+- One counted reply is enough for a prediction. A node with none since it last started has no
+  prediction, so it isn't recommended, gets no recommendations, and is left out of the errors.
 - Predictions are rounded to the microsecond before they're compared.
 - Recommendations follow the prediction alone, so a mirror with no route can be listed, even ahead
   of one that has a route. Its actual delay shows as `no route`. A mirror is never recommended to
