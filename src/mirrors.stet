@@ -4,12 +4,13 @@ import ./space
 
 pub data Recommendation { mirror: NodeId, predicted: Duration }
 
-// Returns none if either node has never measured anything, since its position then means nothing.
+// Returns none if either node has measured nothing since it last started, as its position then
+// means nothing.
 pub fn predict(a: Node, b: Node) -> Duration? {
-  claim (result is none) == (a.replies_counted == 0 or b.replies_counted == 0)
+  claim (result is none) == (a.replies_since_start == 0 or b.replies_since_start == 0)
   claim if result is some(delay) { delay == space.predicted_delay(a.published, b.published) }
 
-  if a.replies_counted == 0 or b.replies_counted == 0 { return none }
+  if a.replies_since_start == 0 or b.replies_since_start == 0 { return none }
   space.predicted_delay(a.published, b.published)
 }
 

@@ -42,6 +42,19 @@ test "a node that never got a reply isn't recommended, and gets no recommendatio
   expect recommend(nodes, everyone(nodes), 1, 9) == []
 }
 
+test "a node that restarted has no prediction until it counts another reply" {
+  var nodes = nodes_that_measured([8ms, 16ms, 800ms])
+  nodes[1].restart()
+  ping = nodes[1].ping(0, 1s)
+  expect recommend(nodes, everyone(nodes), 0, 9).map(pick => pick.mirror) == [2]
+  expect recommend(nodes, everyone(nodes), 1, 9) == []
+
+  reply = nodes[0].answer(ping)
+  expect nodes[1].receive(reply, 1.008s) == 8ms
+  expect recommend(nodes, everyone(nodes), 0, 9).map(pick => pick.mirror) == [1, 2]
+  expect recommend(nodes, everyone(nodes), 1, 9).map(pick => pick.mirror) == [0, 2]
+}
+
 test "only mirrors are recommended" {
   nodes = nodes_that_measured([8ms, 8ms, 800ms])
   expect recommend(nodes, Set.of([0, 2]), 0, 9).map(pick => pick.mirror) == [2]

@@ -6,7 +6,8 @@ import ./spring { Estimate }
 
 pub type NodeId = Size
 
-// A node numbers its pings from 0, and never uses a number again.
+// A node numbers its pings from 0, and never uses a number again, even after a restart. If it did,
+// a reply that was still on its way could be taken for the answer to a new ping.
 pub type PingId = Size
 
 pub data Ping { from: NodeId, to: NodeId, id: PingId }
@@ -27,6 +28,7 @@ pub type Node {
   pub readonly publications: Size = 0,
   pub readonly pings_sent: PingId = 0,
   pub readonly replies_counted: Size = 0,
+  pub readonly replies_since_start: Size = 0,  // Those that were counted since the last restart.
   awaited: Map<PingId, SentPing> = Map(),
   oldest: PingId = 0,  // No earlier ping is awaited.
   rng: random.Rng,
@@ -45,9 +47,11 @@ pub type Node {
     id < @pings_sent and @answered.count(other => other == id) == 1
   }
 
-  // A node moves only when it counts a reply.
+  // A node moves only when it counts a reply, or goes back to the start.
   claim every method {
-    if @replies_counted == old @replies_counted { identical(@working, old @working) }
+    if @replies_counted == old @replies_counted {
+      identical(@working, old @working) or is_fresh(self)
+    }
   }
 
   // What's published changes only after the working value has moved past the threshold, and then
@@ -75,12 +79,21 @@ pub type Node {
   // No change to what's published goes uncounted.
   claim every method {
     (@publications == old @publications and identical(@published, old @published))
-      or (@publications == old @publications + 1 and @replies_counted == old @replies_counted + 1)
+      or (@publications == old @publications + 1
+        and (@replies_counted == old @replies_counted + 1 or is_fresh(self)))
   }
 
   claim every method { @id == old @id and @settings == old @settings }
 
 spec fn most_lag(threshold: Duration) -> F64 { space.to_milliseconds(threshold) + 1e-6 }
+
+// Whether a node knows nothing, and is waiting for nothing.
+spec fn is_fresh(node: Node) -> Bool {
+  identical(node.working.coordinate, space.origin)
+    and node.working.confidence == 0.0
+    and node.replies_since_start == 0
+    and node.awaited.is_empty()
+}
 
 pub fn Node.new(id: NodeId, settings: Settings, rng: random.Rng) -> Node {
   claim result.id == id and result.settings == settings
@@ -89,12 +102,23 @@ pub fn Node.new(id: NodeId, settings: Settings, rng: random.Rng) -> Node {
   Node { id, settings, rng }
 }
 
+// Forgets all that the node has learned, and the pings that it's waiting for. Its counts for the
+// whole run are kept. The move to the origin is published as any other is, by the threshold.
+pub fn Node.restart(edit self) {
+  @working = Estimate {}
+  @replies_since_start = 0
+  @awaited = Map()
+  if republish(edit @published, @working.coordinate, @settings.threshold) { @publications += 1 }
+}
+
 fn is_overdue(ping: SentPing, now: Duration, timeout: Duration) -> Bool { now - ping.at > timeout }
 
 // Starts a measurement, and gives up on the pings that have timed out.
 pub fn Node.ping(edit self, to: NodeId, now: Duration) -> Ping {
   claim result == Ping { from: @id, to, id: old @pings_sent }
   claim @sent == old @sent + [SentPing { to, at: now }] and @answered == old @answered
+  claim identical(@working, old @working) and @replies_since_start == old @replies_since_start
+  claim identical(@published, old @published) and @publications == old @publications
   claim @awaited.has(result.id)
   claim every id, ping in old @awaited {
     if now - ping.at <= @settings.timeout { @awaited.has(id) }
@@ -125,7 +149,8 @@ pub fn Node.answer(self, ping: Ping) -> Reply {
 }
 
 // Counts a reply, and returns the round trip that it measured. Returns none for a reply that's
-// repeated, late, meant for another node, or not from the node that was pinged.
+// repeated, late, meant for another node, not from the node that was pinged, or to a ping from
+// before a restart.
 pub fn Node.receive(edit self, reply: Reply, now: Duration) -> Duration? {
   claim (result is not none)
     == (reply.to == @id
@@ -181,6 +206,7 @@ pub fn Node.receive(edit self, reply: Reply, now: Duration) -> Duration? {
   _ = @awaited.swap_remove(reply.id)
   @answered = proof_only(@answered + [reply.id])
   @replies_counted += 1
+  @replies_since_start += 1
 
   @working = spring.nudge(@working, reply.estimate, measured, space.random_direction(edit @rng))
   if republish(edit @published, @working.coordinate, @settings.threshold) { @publications += 1 }

@@ -47,6 +47,17 @@ test "a reply counts up to the timeout, and no later" {
   expect asker.receive(reply, 1s) == 1s
 }
 
+test "a reply to a ping from before a restart doesn't count, even against a new ping" {
+  var asker = node(0)
+  stale = node(1).answer(asker.ping(1, 0ms))
+  asker.restart()
+  expect asker.receive(stale, 10ms) is none
+
+  fresh = node(1).answer(asker.ping(1, 20ms))
+  expect asker.receive(stale, 30ms) is none
+  expect asker.receive(fresh, 60ms) == 40ms
+}
+
 test "lost pings don't pile up" {
   var asker = node(0)
   for second in 0..100 { _ = asker.ping(1, second * 1s) }
@@ -54,14 +65,18 @@ test "lost pings don't pile up" {
 }
 
 type Few = u8 where it <= 3
-type Step = ping(to: Few) | reply(from: Few, id: Few) | wait(quarters: Few)
-data ModelPing { to: Int, at: Duration, is_answered: Bool = false }
+type Step = ping(to: Few) | reply(from: Few, id: Few) | wait(quarters: Few) | restart
+data ModelPing { to: Int, at: Duration, is_answered: Bool = false, is_forgotten: Bool = false }
 
 test "a node agrees with a list of every ping that it sent" (steps: List<Step>) {
   var asker = node(9), model = List<ModelPing>(), now = 0s
   for step in steps {
     match step {
       :wait(quarters) => now += Int(quarters) * 250ms
+      :restart => {
+        asker.restart()
+        for edit ping in model { ping.is_forgotten = true }
+      }
       :ping(to) => {
         expect asker.ping(to, now).id == model.size
         model.push(ModelPing { to, at: now })
@@ -71,6 +86,7 @@ test "a node agrees with a list of every ping that it sent" (steps: List<Step>) 
         if model.get(id) is some(ping)
             and ping.to == from
             and not ping.is_answered
+            and not ping.is_forgotten
             and now <= ping.at + 1s {
           expect measured == now - ping.at
           model[id].is_answered = true
@@ -82,6 +98,8 @@ test "a node agrees with a list of every ping that it sent" (steps: List<Step>) 
   }
 
   expect asker.replies_counted == model.count(ping => ping.is_answered)
+  expect asker.replies_since_start
+    == model.count(ping => ping.is_answered and not ping.is_forgotten)
 }
 
 test "each part is published once it's past the threshold, and not when it's exactly there" {
@@ -110,6 +128,37 @@ test "small moves add up until they pass the threshold" {
   expect asker.published == asker.working.coordinate and asker.publications == 1
 }
 
+test "a restart is published at once, and keeps the counts" {
+  var asker = node(0, threshold: 2ms)
+  for _ in 0..2 { asker.measure(100ms) }
+  expect asker.publications == 2 and asker.working.confidence > 0.0
+
+  // The second changes nothing that's published, so it isn't an update.
+  for _ in 0..2 {
+    asker.restart()
+    expect asker.working == Estimate { coordinate: at(0.0, 0.0, 0.0), confidence: 0.0 }
+    expect asker.published == space.origin and asker.publications == 3
+    expect asker.pings_sent == 2 and asker.replies_counted == 2
+  }
+}
+
+test "a restart publishes only the parts that it moves past the threshold" {
+  (before, after, updates) = each(
+    (at(3.0, 4.0, 5.0), at(3.0, 4.0, 5.0), 0),
+    (at(3.0, 4.1, 5.0), at(0.0, 0.0, 5.0), 1),
+    (at(3.0, 4.0, 5.1), at(3.0, 4.0, 0.0), 1),
+    (at(3.0, 4.1, 5.1), at(0.0, 0.0, 0.0), 1),
+  )
+  var member = Node {
+    ..node(0, threshold: 5ms),
+    working: Estimate { coordinate: before },
+    published: before,
+  }
+
+  member.restart()
+  expect member.published == after and member.publications == updates
+}
+
 // A first reply raises a node by a sixteenth of its error. If the neighbor is at the origin too,
 // the node moves by as much. `lift` is the neighbor's height.
 test "a move is published if it's a microsecond past the threshold, and not if it's exactly there" (
@@ -136,12 +185,12 @@ test "a reply carries the working coordinate" {
 }
 
 test "what's published is never further behind than the threshold, and a nanosecond" (
-  delays: List<u8>,
+  delays: List<u8?>,  // A node restarts at each none.
   threshold: u8,
 ) {
   var asker = node(0, threshold: Int(threshold) * 100us)
   for delay in delays {
-    asker.measure(Int(delay) * 1ms)
+    if delay is some(time) { asker.measure(Int(time) * 1ms) } else { asker.restart() }
     working = asker.working.coordinate
     gap = working.position - asker.published.position
     limit = F64(threshold) / 10.0 + 1e-6
