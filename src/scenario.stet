@@ -108,6 +108,8 @@ fn Line.change(self, words: [Str], numbers: Map<Text, NodeId>) -> Change {
     ["route", ..] => fail @mistake("expected `route NODE NODE DELAY`")
     ["loss", share, ..] => :loss(@routes(words[2..], numbers), @percent(share))
     ["duplicate", share, ..] => :duplication(@routes(words[2..], numbers), @percent(share))
+    ["restart", name] => :restart(@node(name, numbers))
+    ["restart", ..] => fail @mistake("expected `restart NODE`")
     else => fail @mistake("expected `node`, `mirrors`, or a change such as `at 10m loss 5%`")
   }
 }

@@ -62,6 +62,13 @@ test "changes are read, even above the table" {
   ]
 }
 
+test "a restart is read, with or without a time" {
+  expect parse("at 10m restart b\n{two_nodes}restart a").changes == [
+    ScheduledChange { at: 10m, change: :restart(1) },
+    ScheduledChange { at: 0s, change: :restart(0) },
+  ]
+}
+
 test "every node is a mirror, unless some are named" {
   expect parse(two_nodes).mirrors == Set.of([0, 1])
   expect parse(two_nodes + "mirrors b b").mirrors == Set.of([1])
@@ -80,6 +87,10 @@ test "a wrong change is refused" {
     ("loss 101%", "101% isn't a percentage from 0% to 100%"),
     ("duplicate nan%", "nan% isn't a percentage from 0% to 100%"),
     ("loss 5% a", "expected two nodes after the percentage, or none"),
+    ("restart", "expected `restart NODE`"),
+    ("at 1s restart", "expected `restart NODE`"),
+    ("at 1s restart a b", "expected `restart NODE`"),
+    ("at 1s restart c", "there's no node named c"),
     ("at -1s loss 5%", "-1s isn't a time: expected one such as 90s or 1h30m"),
     ("at 10 loss 5%", "10 isn't a time: expected one such as 90s or 1h30m"),
     ("at 1s", unknown),

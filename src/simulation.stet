@@ -19,11 +19,14 @@ pub data Plan {
   settings: node.Settings,
 }
 
+data Restart { at: Duration, id: NodeId }
+
 pub type Simulation {
   pub readonly nodes: List<Node>,
   pub readonly replies_ignored: Size = 0,
   pub readonly changes_after_end: Size,
   contacts: Set<(NodeId, NodeId)> = Set(),  // Each is a node and one that it has pinged.
+  upcoming_restarts: List<Restart>,         // The next one is last.
   pub readonly network: Network,
 }
 
@@ -51,6 +54,7 @@ pub fn run(scenario: Scenario, plan: Plan) -> Simulation {
       id => Node.new(id, plan.settings, random.stream(plan.seed, 2 + id)),
     ),
     network: Network.new(scenario.delays, changes, random.stream(plan.seed, 1)),
+    upcoming_restarts: restarts_in(changes).sorted_by(restart => restart.at).reversed(),
     changes_after_end: scenario.changes.size - changes.size,
   }
 
@@ -67,7 +71,14 @@ pub fn run(scenario: Scenario, plan: Plan) -> Simulation {
 
   simulation.deliver(none)
   simulation.network.advance(plan.duration)
+  simulation.make_restarts(plan.duration)
   simulation
+}
+
+fn restarts_in(changes: [ScheduledChange]) -> List<Restart> {
+  changes.filter_map(scheduled => {
+    if scheduled.change is :restart(id) { Restart { at: scheduled.at, id } } else { none }
+  })
 }
 
 // How far into each interval a node pings. Dividing first would bunch the turns at the start.
@@ -147,7 +158,16 @@ pub fn all_routes(scenario: Scenario, end: Duration) -> DelayTable {
   routes
 }
 
+// Makes the restarts that are due by `now`. It has to come before anything that a node does then.
+fn Simulation.make_restarts(edit self, now: Duration) {
+  while @upcoming_restarts.last() is some(next) and next.at <= now {
+    @nodes[next.id].restart()
+    _ = @upcoming_restarts.pop()
+  }
+}
+
 fn Simulation.ping(edit self, from: NodeId, to: NodeId, now: Duration) {
+  @make_restarts(now)
   _ = @contacts.add((from, to))
   @network.send(:ping(@nodes[from].ping(to, now)), now)
 }
@@ -155,6 +175,7 @@ fn Simulation.ping(edit self, from: NodeId, to: NodeId, now: Duration) {
 // Hands over each message that arrives by `limit`, or all of them if that's none.
 fn Simulation.deliver(edit self, limit: Duration?) {
   while @network.deliver(limit) is some(delivery) {
+    @make_restarts(delivery.at)
     match delivery.message {
       :ping(ping) => @network.send(:reply(@nodes[ping.to].answer(ping)), delivery.at)
       :reply(reply) => if @nodes[reply.to].receive(reply, delivery.at) is none {

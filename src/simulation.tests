@@ -91,6 +91,34 @@ test "a change after the last message is still made" {
   expect done.delays().between(0, 1) == 150ms
 }
 
+// a pings at 0s, b answers at 20ms, and the reply arrives at 40ms. b's first turn is after the end.
+test "a restart comes before what its node sends or receives at the same time" {
+  (time, counted, since_start) = each(
+    ("0s", 1, 1),
+    ("1us", 0, 0),
+    ("40ms", 0, 0),
+    ("40.001ms", 1, 0),
+    ("99.999ms", 1, 0),
+    ("100ms", 1, 1),
+  )
+  done = run(scenario.parse(pair + "at {time} restart a"), Plan { ..usual, duration: 100ms })
+  expect done.counted() == counted and done.replies_ignored == 1 - counted
+  expect done.nodes[0].replies_since_start == since_start
+}
+
+test "a restart at or after the end isn't made, even while a reply is on its way" {
+  given = scenario.parse(pair + "at {each("10ms", "30ms", "40ms")} restart a")
+  done = run(given, Plan { ..usual, duration: 10ms })
+  expect done.nodes[0].replies_since_start == 1 and done.changes_after_end == 1
+}
+
+test "nodes learn their places again after a restart" {
+  lines = each("at 5m restart a", "at 5m restart a\nat 5m restart b")
+  done = run(scenario.parse(pair + lines), usual)
+  expect done.sent() == 1200 and done.counted() == 1200 and done.nodes[0].replies_since_start == 300
+  expect done.error(0, 1) == 0s
+}
+
 test "a node by itself pings nobody" { expect run(scenario.parse("node a 0"), usual).sent() == 0 }
 
 // With fewer neighbors the springs are slack, and the last few milliseconds take far longer.
@@ -184,10 +212,11 @@ test "the seed chooses the losses, which don't affect who the neighbors are" {
 
 // A slow model of a run of four nodes, written from NOTES.md. It has its own network and clock, and
 // shares only the nodes and their choice of neighbors with the real one. Times are in milliseconds,
-// and so small that pings, arrivals, changes and timeouts often fall together.
+// and so small that pings, arrivals, changes, restarts and timeouts often fall together.
 type Four = u8 where it <= 3
 type Short = u8 where it <= 15
 data Reroute { at: u8, a: Four, b: Four, half_trip: Short? }
+data Reboot { at: u8, id: Four }
 data Flight { arrives: Int, message: Message }
 
 // The routes that are in the table, which each have a round trip of 4ms. The rest are dashes.
@@ -219,6 +248,7 @@ fn four_nodes(links: Links, reroutes: [Reroute]) -> Text {
 data Model {
   links: Links,
   reroutes: List<Reroute>,
+  reboots: List<Reboot>,
   end: Int,
   nodes: List<Node>,
   flights: List<Flight> = [],
@@ -255,6 +285,10 @@ fn Model.hand_over(edit self, now: Int) {
 
 fn Model.play(edit self, neighbors: [List<NodeId>], gap: Int) {
   for now in 0..@end + 40 {  // That leaves time for the slowest round trip.
+    for reboot in @reboots {
+      if reboot.at == now and now < @end { @nodes[reboot.id].restart() }
+    }
+
     @hand_over(now)
     (round, from) = (now / gap / 4, now / gap % 4)
     if now < @end and now % gap == 0 and not neighbors[from].is_empty() {
@@ -269,6 +303,7 @@ fn Model.play(edit self, neighbors: [List<NodeId>], gap: Int) {
 test "a run agrees with a model that steps through each millisecond" (
   drawn_links: Links,
   changes: List<Reroute>,
+  drawn_reboots: List<Reboot>,
   duration: u8,
   gap: Four,
   neighbors: Four,
@@ -277,7 +312,9 @@ test "a run agrees with a model that steps through each millisecond" (
 ) {
   reroutes = changes.filter(change => change.a != change.b)
   links = each([true; 6], drawn_links)
-  given = scenario.parse(four_nodes(links, reroutes))
+  reboots = if each(false, true) { drawn_reboots } else { List<Reboot>() }
+  lines = reboots.map(reboot => "at {reboot.at}ms restart {reboot.id}\n")
+  given = scenario.parse(four_nodes(links, reroutes) + lines.join(""))
   end = Int(duration) + 1
   plan = Plan {
     duration: end * 1ms,
@@ -288,17 +325,20 @@ test "a run agrees with a model that steps through each millisecond" (
   }
 
   nodes = List.filled_by(4, id => Node.new(id, plan.settings, random.stream(seed, 2 + id)))
-  var model = Model { links, reroutes, end, nodes }
+  var model = Model { links, reroutes, reboots, end, nodes }
   model.play(choose_neighbors(given, plan), gap + 1)
 
   done = run(given, plan)
   expect done.replies_ignored == model.ignored
-  expect done.changes_after_end == reroutes.count(change => change.at >= end)
+  expect done.changes_after_end
+    == reroutes.count(change => change.at >= end) + reboots.count(reboot => reboot.at >= end)
   for a, modeled in model.nodes {
     actual = done.nodes[a]
     expect actual.working == modeled.working and actual.published == modeled.published
     expect actual.pings_sent == modeled.pings_sent
       and actual.replies_counted == modeled.replies_counted
+      and actual.replies_since_start == modeled.replies_since_start
+      and actual.publications == modeled.publications
     for b in 0..a {
       expect done.delays().between(a, b) == model.half_trip(a, b, end).map(half => half * 2ms)
       expect done.have_met(a, b) == (model.contacts.has((a, b)) or model.contacts.has((b, a)))
