@@ -1559,3 +1559,53 @@ test "a restart has to name exactly one node" with scenarios {
       == CommandResult { exit_code: 1, stderr: "roundtrips: line 4: {message}\n" }
   })
 }
+
+// The last reply has arrived by 4.99s, so nothing is counted after these restarts, and every route
+// would still carry a probe.
+test "whichever nodes have just restarted, they're in no pick and no prediction" (
+  restarted: [Bool; 5],
+  seed: Int,
+) {
+  var input = table_with([10, 20, 30, 40, 50]), awake = List<Text>()
+  for id, has_restarted in restarted {
+    if has_restarted { input += "at 4.99s restart n{id}\n" } else { awake.push("n{id}") }
+  }
+
+  plan = Plan { ..usual, duration: 5s, seed }
+  given = scenario.parse(input)
+  run = simulation.run(given, plan)
+  picks = report.recommendations(given, run, 5)
+  chosen = report.chosen_mirrors(given.names, probing.run(given, plan, run, 5))
+  errors = report.prediction_errors(given.names, run, 10)
+  others = max(awake.size - 1, 0)
+  for name in given.names {
+    // Each node has a row of its own among the picks, whether or not it has any.
+    expect picks.count(name) == if awake.has(name) { 1 + others } else { 1 }
+    expect errors.count(name) == if awake.has(name) { others } else { 0 }
+  }
+
+  for row in rows_under("Chosen mirrors", chosen).first_items(5) {
+    expect if awake.has(row[0]) and others > 0 { awake.has(row[1]) } else { row[1] == "(none)" }
+  }
+}
+
+test "restarts at 0s leave the report alone, even with losses and probes" with scenarios {
+  input = world.utf8_lossy()
+  restarts = scenario.parse(input).names.map(name => "restart {name}\n").join("")
+  options = "--duration 20s --probe 2"
+  expect report_of(restarts + input, options) == report_of(input, options)
+}
+
+// The shorter route draws a back to within 6ms of the origin.
+test "a restart that stays within the threshold leaves what's published as it was" with scenarios {
+  input = "node a 0 100\nnode b 100 0\nat 20s route a b 1\n"
+  options = "--duration 1m --threshold 6ms"
+  without = report_of(input, options)
+  restarted = report_of(input + "at 59900ms restart a", options)
+  row = rows_under("Published coordinates", restarted)[0]
+  expect row == ["0", "a", "-4.7", "-3.2", "1.6", "1.0", "0.00", "60", "6"]
+
+  usual_row = rows_under("Published coordinates", without)[0]
+  expect row[..6] == usual_row[..6] and row[7..] == usual_row[7..]
+  expect rows_under("Recommended mirrors", restarted) == [["a", "(none)"], ["b", "(none)"]]
+}

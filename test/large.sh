@@ -56,3 +56,10 @@ expect_line 'chosen             2        0       0    0.000   0.000     0.000'
 printf 'node a 0 1\nnode b 1 0\nroute a b -\n' > cut
 timeout 60 "$PROGRAM" cut --interval 10us --duration 10s > out
 expect_line '2 nodes sent 2,000,000 pings in 10s.'
+
+# 500,000 restarts, latest first. Each comes while a reply is on its way to a, so only b counts any.
+printf 'node a 0 0.5\nnode b 0.5 0\n' > reboots
+awk 'BEGIN { for (ms = 499999; ms >= 0; ms--) printf "at %dms250us restart a\n", ms }' >> reboots
+timeout 60 "$PROGRAM" reboots --interval 1ms --duration 500s > out
+expect_line 'Replies: 500,000 counted, 500,000 ignored as repeated or late.'
+expect_line 'Left out: 1 pair with no route or no prediction.'
