@@ -38,6 +38,11 @@ pub fn recommend(
       and predict(nodes[client], nodes[pick.mirror]) == pick.predicted
   }
 
+  // No node that's heard nothing since it last started is recommended, or gets a recommendation.
+  claim every pick in result {
+    nodes[pick.mirror].replies_since_start > 0 and nodes[client].replies_since_start > 0
+  }
+
   // A mirror that has a prediction is left out only if the list is full of better ones.
   claim every mirror in 0..nodes.size {
     if mirrors.has(mirror)

@@ -47,6 +47,12 @@ pub type Node {
     id < @pings_sent and @answered.count(other => other == id) == 1
   }
 
+  // No number is used again, and a ping that's been given up is never awaited again.
+  claim every method {
+    @pings_sent >= old @pings_sent
+      and every id, _ in @awaited { (old @awaited).has(id) or id >= old @pings_sent }
+  }
+
   // A node moves only when it counts a reply, or goes back to the start.
   claim every method {
     if @replies_counted == old @replies_counted {
@@ -98,6 +104,7 @@ spec fn is_fresh(node: Node) -> Bool {
 pub fn Node.new(id: NodeId, settings: Settings, rng: random.Rng) -> Node {
   claim result.id == id and result.settings == settings
   claim result.pings_sent == 0 and result.replies_counted == 0 and result.publications == 0
+  claim is_fresh(result)
 
   Node { id, settings, rng }
 }
@@ -105,6 +112,15 @@ pub fn Node.new(id: NodeId, settings: Settings, rng: random.Rng) -> Node {
 // Forgets all that the node has learned, and the pings that it's waiting for. Its counts for the
 // whole run are kept. The move to the origin is published as any other is, by the threshold.
 pub fn Node.restart(edit self) {
+  claim is_fresh(self)
+  claim @sent == old @sent and @answered == old @answered
+
+  // It's an update exactly if the node had published a position or height past the threshold.
+  spec limit = most_lag((old @settings).threshold)
+  claim (@publications > old @publications)
+    == (space.distance(space.origin.position, old @published.position) > limit
+      or (space.origin.height - old @published.height).abs() > limit)
+
   @working = Estimate {}
   @replies_since_start = 0
   @awaited = Map()
@@ -161,6 +177,7 @@ pub fn Node.receive(edit self, reply: Reply, now: Duration) -> Duration? {
     reply.from == @sent[reply.id].to
       and measured == now - @sent[reply.id].at
       and @answered == old @answered + [reply.id]
+      and @replies_since_start == old @replies_since_start + 1
   }
 
   claim if result is none { identical(self, old self) }

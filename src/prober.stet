@@ -72,6 +72,8 @@ pub fn Prober.probe(edit self, to: NodeId, now: Duration) -> Ping {
 
 pub fn Prober.is_waiting(self) -> Bool { @awaited is not none }
 
+pub spec fn Prober.awaited_mirror(self) -> NodeId? { @awaited?.to }
+
 // Counts the first reply to the latest probe, if it's in time, and ignores any other.
 pub fn Prober.receive(edit self, reply: Reply, now: Duration) {
   spec latest = old @probes_sent - 1

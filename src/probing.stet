@@ -22,6 +22,13 @@ pub fn run(scenario: Scenario, plan: Plan, done: Simulation, wanted: Size) -> Li
       and prober.probes_answered <= wanted
   }
 
+  // No node that's heard nothing since it last started is chosen.
+  claim every prober in result {
+    if prober.chosen is some(best) {
+      best.mirror < done.nodes.size and done.nodes[best.mirror].replies_since_start > 0
+    }
+  }
+
   routes = simulation.all_routes(scenario, plan.duration)
   var network = copy done.network
   var probers = List<Prober>()
@@ -45,6 +52,8 @@ pub fn run(scenario: Scenario, plan: Plan, done: Simulation, wanted: Size) -> Li
 fn try_mirror(edit prober: Prober, mirror: NodeId, nodes: [Node], edit network: Network) {
   claim old prober.probes_sent < prober.probes_sent <= old prober.probes_sent + 3
   claim prober.probes_answered <= old prober.probes_answered + 1
+
+  claim prober.chosen == old prober.chosen or prober.chosen?.mirror == mirror
 
   // It gives up only after the third probe.
   claim prober.probes_answered > old prober.probes_answered
@@ -72,8 +81,11 @@ fn deliver(edit prober: Prober, nodes: [Node], edit network: Network, limit: Dur
   claim prober.probes_sent == old prober.probes_sent
   claim answered_or_awaited(prober) == answered_or_awaited(old prober)
   claim prober.probes_answered >= old prober.probes_answered
+  claim prober.chosen == old prober.chosen or prober.chosen?.mirror == (old prober).awaited_mirror()
 
   while network.deliver(limit) is some(delivery) {
+    invariant not prober.is_waiting() or prober.awaited_mirror() == (old prober).awaited_mirror()
+
     match delivery.message {
       :ping(ping) => network.send(:reply(nodes[ping.to].answer(ping)), delivery.at)
       :reply(reply) => prober.receive(reply, delivery.at)

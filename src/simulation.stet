@@ -42,6 +42,9 @@ pub fn Simulation.have_met(self, a: NodeId, b: NodeId) -> Bool {
 pub fn run(scenario: Scenario, plan: Plan) -> Simulation {
   claim before Node.ping(from, to, _) { has_route(scenario, plan.duration, from.id, to) }
 
+  // A node restarts only if the scenario says so, for a time before the end.
+  claim before Node.restart(member) { has_restart(scenario, plan.duration, member.id) }
+
   count = scenario.delays.nodes()
 
   // The neighbors, the network and each node have their own stream of random numbers, so that
@@ -54,13 +57,21 @@ pub fn run(scenario: Scenario, plan: Plan) -> Simulation {
       id => Node.new(id, plan.settings, random.stream(plan.seed, 2 + id)),
     ),
     network: Network.new(scenario.delays, changes, random.stream(plan.seed, 1)),
-    upcoming_restarts: restarts_in(changes).sorted_by(restart => restart.at).reversed(),
+    upcoming_restarts: restarts_before(scenario, plan.duration),
     changes_after_end: scenario.changes.size - changes.size,
   }
 
   turns = List.filled_by(count, id => turn_within(plan.interval, id, count))
   for round in 0..plan.duration.micros().ceil_div(plan.interval.micros()) {
+    invariant every restart in simulation.upcoming_restarts {
+      has_restart(scenario, plan.duration, restart.id)
+    }
+
     for id, choices in neighbors {
+      invariant every restart in simulation.upcoming_restarts {
+        has_restart(scenario, plan.duration, restart.id)
+      }
+
       now = plan.interval * round + turns[id]
       if now < plan.duration and not choices.is_empty() {
         simulation.deliver(now)
@@ -75,10 +86,24 @@ pub fn run(scenario: Scenario, plan: Plan) -> Simulation {
   simulation
 }
 
-fn restarts_in(changes: [ScheduledChange]) -> List<Restart> {
-  changes.filter_map(scheduled => {
-    if scheduled.change is :restart(id) { Restart { at: scheduled.at, id } } else { none }
-  })
+spec fn has_restart(scenario: Scenario, end: Duration, id: Int) -> Bool {
+  any scheduled in scenario.changes {
+    scheduled.at < end and scheduled.change is :restart(named) and named == id
+  }
+}
+
+// Returns the restarts that come before the end, latest first.
+fn restarts_before(scenario: Scenario, end: Duration) -> List<Restart> {
+  claim every restart in result { has_restart(scenario, end, restart.id) }
+
+  var restarts = List<Restart>()
+  for scheduled in scenario.changes {
+    if scheduled.at < end and scheduled.change is :restart(id) {
+      restarts.push(Restart { at: scheduled.at, id })
+    }
+  }
+
+  restarts.sorted_by(restart => -restart.at)
 }
 
 // How far into each interval a node pings. Dividing first would bunch the turns at the start.
@@ -161,6 +186,8 @@ pub fn all_routes(scenario: Scenario, end: Duration) -> DelayTable {
 // Makes the restarts that are due by `now`. It has to come before anything that a node does then.
 fn Simulation.make_restarts(edit self, now: Duration) {
   while @upcoming_restarts.last() is some(next) and next.at <= now {
+    invariant every restart in @upcoming_restarts { (old @upcoming_restarts).has(restart) }
+
     @nodes[next.id].restart()
     _ = @upcoming_restarts.pop()
   }
@@ -175,6 +202,8 @@ fn Simulation.ping(edit self, from: NodeId, to: NodeId, now: Duration) {
 // Hands over each message that arrives by `limit`, or all of them if that's none.
 fn Simulation.deliver(edit self, limit: Duration?) {
   while @network.deliver(limit) is some(delivery) {
+    invariant every restart in @upcoming_restarts { (old @upcoming_restarts).has(restart) }
+
     @make_restarts(delivery.at)
     match delivery.message {
       :ping(ping) => @network.send(:reply(@nodes[ping.to].answer(ping)), delivery.at)
