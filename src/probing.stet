@@ -60,6 +60,7 @@ fn try_mirror(edit prober: Prober, mirror: NodeId, nodes: [Node], edit network: 
     or prober.probes_sent == old prober.probes_sent + 3
 
   for attempt in 0..probes_per_mirror {
+    // Each attempt so far sent one probe, and none was answered.
     invariant prober.probes_sent == old prober.probes_sent + attempt
     invariant prober.probes_answered == old prober.probes_answered
 
