@@ -3,8 +3,8 @@ Simulated nodes learn coordinates from occasional pings, and then predict their 
 that they have never contacted. Each keeps a position, a height for its own access delay and a
 confidence, and nudges them as if springs joined it to its neighbors, as in the Vivaldi algorithm.
 
-You give it a delay table, route changes and losses. It prints each node's recommended mirrors, the
-prediction errors, and the triples of nodes whose delays no geometry could fit.
+You give it a delay table, route changes, losses and restarts. It prints each node's recommended
+mirrors, the prediction errors, and the triples of nodes whose delays no geometry could fit.
 
 ## Running it
     stet build
@@ -70,11 +70,18 @@ that's out of reach, and the last three columns cover all the rest.
     duplicate 1%                     # These arrive twice. It can name a route too.
     at 10m route london berlin 200   # Any change can have a time.
     at 20m loss 0%
+    at 25m restart tokyo             # It comes back knowing nothing.
 
 A line with no time is at 0s. Among the `loss` lines for the same time, a route's own rate wins over
 the one for every route, in either order. Of two for the same route, or both for every route, the
 last wins. A rate for every route at a later time replaces all the earlier ones. The same goes for
 `duplicate`.
+
+A `restart` names one node, which forgets its coordinates, its confidence and the pings that it was
+waiting for. It's back at the origin at once, and publishes that if it's a move past the threshold.
+Until it counts another reply it has no prediction, so it isn't recommended or chosen, gets no
+recommendations, and is left out of the errors. It keeps its neighbors and its turns, and the
+report's counts still cover the whole run. A node can restart any number of times.
 
 Nodes are numbered from 0, in the order of their rows. The table has to be symmetric, and a delay
 can be up to a day. The search for triples takes most of the time on a large table: 500 nodes take
@@ -90,8 +97,14 @@ about a second, and 2,000 with random delays take about 20 seconds and 240 MB.
   changes nothing in the node. The node takes the current time on trust from the simulation.
 - **Publishing.** A node's published position or height changes only when the working one is further
   from it than the threshold. It always changes once that's by more than a nanosecond, which allows
-  for rounding. The count of updates goes up by one for each reply that takes either that far, and
-  at no other time. Working out a distance, and the threshold in milliseconds, is only tested.
+  for rounding. The count of updates goes up by one for each reply or restart that takes either that
+  far, and at no other time. Working out a distance, and the threshold in milliseconds, is only
+  tested.
+- **Restarts.** A restart leaves a node's working position at the origin, its working height and
+  confidence at 0, and its counts of pings and replies as they were. No reply to an earlier ping
+  counts after it. A node that has counted no reply since is never recommended or chosen, and gets
+  no recommendations. A node restarts only if the scenario has a restart for it before the end. That
+  each restart is made, once and at its time, is only tested.
 - **Recommendations.** A node's recommendations are other nodes that are mirrors, in order of
   predicted delay and then of node number. A mirror that has a prediction is left out only if the
   list is full of better ones. Predictions come from the published coordinates, by arithmetic
@@ -126,9 +139,9 @@ The proofs stop short of the printed text, and don't say that a run finishes or 
 - The springs: a measurement never makes a node's working prediction for that neighbor worse, and
   nodes spread out in all three dimensions, converge on tables of 2 to 30 nodes that fit, and follow
   route changes. Springs don't promise the best fit, least of all with few neighbors.
-- The loop that drives the nodes, against a slow model with missing routes, route changes and
-  timeouts. Losses, duplicates, the spacing of turns and the random draw of neighbors have their own
-  tests.
+- The loop that drives the nodes, against a slow model with missing routes, route changes, restarts
+  and timeouts. Losses, duplicates, the spacing of turns and the random draw of neighbors have their
+  own tests.
 - Which rate of loss and of duplicates a route has at each time, against a model, and that swapping
   a route's own rate with one for every route leaves the report alone.
 - Reading the scenario, and that rounding its delays makes no impossible triples.
@@ -136,6 +149,7 @@ The proofs stop short of the printed text, and don't say that a run finishes or 
 - The loop that drives the probes, and the extra delays, against models with missing, cut and lossy
   routes. Partial losses, and the longest timeout on a large table, have their own tests.
 - That `--probe` changes nothing in the report but its two sections.
+- That a restart at 0s changes nothing in the report.
 - All that's printed. The table of coordinates is compared with a model of the threshold rule, and
   the recommendations with that table.
 
