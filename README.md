@@ -88,51 +88,48 @@ can be up to a day. The search for triples takes most of the time on a large tab
 about a second, and 2,000 with random delays take about 20 seconds and 240 MB.
 
 ## What's proved
-- **Neighbors.** A node pings only nodes that the table gives it a route to, or that a change does
-  before the end of the run. It has as many different neighbors as those and `--neighbors` allow.
-  That it does ping each of them, and that the routes are those in your file, is only tested.
-- **Replies.** A node counts a reply at most once, only if it has the number of a ping that the node
-  sent to the replier, and times it from that ping. It does count one that answers an awaited ping
-  in time, and pulls its spring once, by that time and that reply's coordinates. Any other reply
-  changes nothing in the node. The node takes the current time on trust from the simulation.
+- **Neighbors.** A node pings only nodes that it has a route to, in the table or by a change before
+  the end of the run. It's given as many different neighbors as its routes and `--neighbors` allow.
+- **Replies.** A reply counts exactly when it's the first to answer a ping, comes from the node that
+  was pinged, and arrives within the timeout, with no restart of the pinging node in between. It's
+  timed from that ping, and pulls the node's spring once, by that time and the reply's coordinates.
+  Any other reply changes nothing in the node.
 - **Publishing.** A node's published position or height changes only when the working one is further
   from it than the threshold. It always changes once that's by more than a nanosecond, which allows
-  for rounding. The count of updates goes up by one for each reply or restart that takes either that
-  far, and at no other time. Working out a distance, and the threshold in milliseconds, is only
-  tested.
-- **Restarts.** A restart leaves a node's working position at the origin, its working height and
-  confidence at 0, and its counts of pings and replies as they were. No reply to an earlier ping
-  counts after it. A node that has counted no reply since is never recommended or chosen, and gets
-  no recommendations. A node restarts only if the scenario has a restart for it before the end. That
-  each restart is made, once and at its time, is only tested.
-- **Recommendations.** A node's recommendations are other nodes that are mirrors, in order of
-  predicted delay and then of node number. A mirror that has a prediction is left out only if the
-  list is full of better ones. Predictions come from the published coordinates, by arithmetic
-  that's only tested.
+  for rounding. Each reply or restart that changes either counts as one update. Nothing else does.
+- **Restarts.** A node restarts only if the scenario has a restart for it before the end. That puts
+  its working position at the origin and its working height and confidence at 0, and keeps its
+  counts of pings and replies. Until it counts another reply, it's never recommended or chosen, and
+  gets no recommendations.
+- **Recommendations.** A node is recommended only mirrors, and never itself. They're in order of
+  predicted delay, from the published coordinates, and then of node number. A mirror that has a
+  prediction is left out only if the list is full of better ones.
 - **Probes.** A node probes only mirrors that it has a route to, in the same sense as for neighbors.
-  It sends a mirror at most three probes in a row, gives up only after the third, and counts no more
-  answers than `--probe`. It counts a reply exactly when that's the first to its latest probe, from
-  the mirror that was probed, and within the node's timeout, and times it from that probe. Any other
-  reply changes nothing. That it follows its recommendations in order, waits out each timeout and
-  doesn't stop early is only tested.
-- **Choosing.** A node's chosen mirror answered one of its probes in time. None that answered it
-  measured quicker, or as quick with a lower number. It chooses none only if none answered.
-- **Triples.** In each listed triple the detour is quicker than the direct route, and both delays
-  are the table's. None is listed twice. They're in order of how much they save and then of node
+  When it tries a mirror, it sends at most three probes, and gives up only after the third. A reply
+  counts exactly when it's the first to answer the latest probe, comes from that mirror, and arrives
+  within the timeout. It's timed from that probe. A node counts no more answers than `--probe`.
+- **Choosing.** A node chooses the mirror that measured quickest among those that answered it in
+  time, with ties settled by node number. It chooses none only if none answered.
+- **Triples.** Each listed triple has the table's delays, and a detour that's quicker than the
+  direct route. None is listed twice. They're in order of how much they save and then of node
   number, and one is left out only if the list is full of worse ones. The count of all such triples
-  is exact. That the table is the one in your file, with its changes made and its delays rounded up
-  to the microsecond, is only tested.
-- **The network.** Sending a message queues at most two unaltered copies, and neither is due before
-  it was sent. Each delivery takes one of the earliest off the queue. How long a message takes, and
-  whether it's lost or doubled, is only tested.
-- **Options.** The command hands the scenario and each option unchanged to the simulation, the
-  probing or the list that it's for, and writes the resulting report unchanged. What the simulation,
-  the probing and the list of errors then do with their options is only tested, except as above.
+  is exact.
+- **The network.** Each time a message is sent, at most two copies arrive, unaltered, and neither
+  before it was sent. Messages arrive in the order that they're due.
+- **Options.** The command hands the scenario and each option unchanged to the part that uses it,
+  and writes the report unchanged.
+- **Repeatable runs.** The same file, options and seed give the same report. The compiler checks
+  that the run can't read a clock, or any random number that doesn't come from the seed.
 
-The compiler also checks that the simulation and the report can't read a clock or any random number
-that doesn't come from the seed. So the same file, options and seed give the same report.
-
-The proofs stop short of the printed text, and don't say that a run finishes or never panics.
+These proofs don't say that predictions are accurate, or that a run finishes or never panics. They
+also rely on these steps, which are only tested:
+- Reading your file, making its changes to the table, and printing the results.
+- The arithmetic of distances, predicted delays and the threshold.
+- Driving the nodes: giving them your timeout, your threshold and the right time, having them ping
+  each neighbor, and making each restart once, at its time.
+- Driving the probes: trying each mirror once, in the recommended order, waiting out each timeout,
+  and not stopping early.
+- How long a message takes, and whether it's lost or doubled.
 
 ## What's only tested
 - Distances and predicted delays, against whole-number arithmetic.
