@@ -543,8 +543,7 @@ test "clients that only have a route to a hub all ping it" with scenarios {
     """
 }
 
-test "two groups keep their pings to themselves, but are still recommended each other"
-    with scenarios {
+test "two groups keep their pings and their recommendations to themselves" with scenarios {
   input = """
     node a 0 40 - -
     node b 40 0 - -
@@ -566,11 +565,9 @@ test "two groups keep their pings to themselves, but are still recommended each 
     Recommended mirrors
     node  mirror  predicted ms  actual ms
     a     b             34.932     40.000
-          d             41.895   no route
-    b     d             38.264   no route
-    c     b             38.391   no route
-          d             56.199     60.000
-    d     b             38.264   no route
+    b     (none)
+    c     d             56.199     60.000
+    d     (none)
 
     Prediction errors
     pairs         count  median ms  90% ms  worst ms
@@ -1095,7 +1092,6 @@ test "a mirror that never had a route is passed over with no probe" with scenari
           b             19.042      7.000
     b     hub           18.750     80.000
     c     hub           18.750     80.000
-          b             20.014   no route
 
     Chosen mirrors
     node  mirror  measured ms  probes
@@ -1608,4 +1604,125 @@ test "a restart that stays within the threshold leaves what's published as it wa
   usual_row = rows_under("Published coordinates", without)[0]
   expect row[..6] == usual_row[..6] and row[7..] == usual_row[7..]
   expect rows_under("Recommended mirrors", restarted) == [["a", "(none)"], ["b", "(none)"]]
+}
+
+test "a client isn't sent to the other island's mirror" with scenarios {
+  input = """
+    node a  0 100 - -
+    node m1 100 0 - -
+    node b  - - 0 100
+    node m2 - - 100 0
+    mirrors m1 m2
+    """
+  options = "--top 1 --probe 1 --errors 0"
+  expect report_of(input, options) == """
+    4 nodes sent 7,200 pings in 30m0s.
+    Replies: 7,200 counted, 0 ignored as repeated or late.
+
+    Published coordinates
+    #  node   x ms   y ms   z ms  height ms  confidence  replies  updates
+    0  a       7.3    5.6   20.4       24.9        0.99    1,800        7
+    1  m1    -16.9  -12.0  -17.4       23.3        0.99    1,800        7
+    2  b     -10.5    6.5   20.2       24.9        0.99    1,800        7
+    3  m2     13.8  -13.6  -16.3       23.3        0.99    1,800        7
+
+    Recommended mirrors
+    node  mirror  predicted ms  actual ms
+    a     m1            96.472    100.000
+    m1    (none)
+    b     m2            96.472    100.000
+    m2    (none)
+
+    Chosen mirrors
+    node  mirror  measured ms  probes
+    a     m1          100.000       1
+    m1    (none)            -       0
+    b     m2          100.000       1
+    m2    (none)            -       0
+    Probes: 2 sent, 2 answered.
+
+    Extra delay over the nearest mirror
+    pick         nearest  further  failed  mean ms  90% ms  worst ms
+    recommended        2        0       0    0.000   0.000     0.000
+    chosen             2        0       0    0.000   0.000     0.000
+
+    Prediction errors
+    pairs         count  median ms  90% ms  worst ms
+    pinged            2      3.528   3.528     3.528
+    never pinged      0
+    Left out: 4 pairs with no route or no prediction.
+
+    Triples that no geometry could fit: 0
+
+    """
+}
+
+test "a route that's cut or added keeps its mirror listed, but not one added too late"
+    with scenarios {
+  input = """
+    node c 0 20 - - 90
+    node cut 20 0 30 30 80
+    node added - 30 0 40 70
+    node late - 30 40 0 70
+    node far 90 80 70 70 0
+    mirrors cut added late far
+    at 50s route c cut -
+    at 59s route c added 45
+    at 1m route c late 5
+    """
+  options = "--duration 1m --top 4 --probe 1 --errors 0 --triples 0"
+  expect report_of(input, options) == """
+    5 nodes sent 300 pings in 1m0s.
+    Replies: 260 counted, 0 ignored as repeated or late.
+    The run ended before 1 change in the scenario.
+
+    Published coordinates
+    #  node    x ms  y ms  z ms  height ms  confidence  replies  updates
+    0  c       10.9   3.0   7.3       16.8        0.85       38        9
+    1  cut      8.8   1.9   6.1        9.8        0.92       57        6
+    2  added    3.6   7.6   5.7        9.6        0.93       45        8
+    3  late     6.2  -6.9  -0.9       11.0        0.94       60        5
+    4  far    -24.3  -9.2  -7.6       28.2        0.95       60        9
+
+    Recommended mirrors
+    node   mirror  predicted ms  actual ms
+    c      cut           29.304   no route
+           added         35.130     45.000
+           far           85.162     90.000
+    cut    added         27.064     30.000
+           late          32.315     30.000
+           far           75.490     80.000
+    added  cut           27.064     30.000
+           late          36.665     40.000
+           far           72.946     70.000
+    late   cut           32.315     30.000
+           added         36.665     40.000
+           far           70.522     70.000
+    far    late          70.522     70.000
+           added         72.946     70.000
+           cut           75.490     80.000
+
+    Chosen mirrors
+    node   mirror  measured ms  probes
+    c      added        45.000       4
+    cut    added        30.000       1
+    added  cut          30.000       1
+    late   cut          30.000       1
+    far    late         70.000       1
+    Probes: 8 sent, 5 answered.
+
+    Extra delay over the nearest mirror
+    pick         nearest  further  failed  mean ms  90% ms  worst ms
+    recommended        4        0       1    0.000   0.000     0.000
+    chosen             5        0       0    0.000   0.000     0.000
+
+    Prediction errors
+    pairs         count  median ms  90% ms  worst ms
+    pinged            8      2.946   9.870     9.870
+    never pinged      0
+    Left out: 2 pairs with no route or no prediction.
+
+    Triples that no geometry could fit: 0
+
+    """
 }
