@@ -49,6 +49,13 @@ fn simulate_and_report(given: Scenario, options: Options) -> Text uses nothing {
       and identical(done, made)
   }
 
+  // Wherever a recommendation is made, it's of a mirror that the node has had a route to.
+  claim every mirrors.recommend(client: client) returned picks {
+    every pick in picks {
+      simulation.has_route(given, options.duration, client, pick.mirror)
+    }
+  }
+
   claim before mirrors.recommend(_, offered, _, _) { identical(offered, given.mirrors) }
   claim before report.recommendations(_, _, limit) { limit == options.top }
   claim before report.prediction_errors(_, _, limit) { limit == options.errors }

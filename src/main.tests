@@ -1,5 +1,7 @@
 // These tests run the real main on a simulated machine.
 import server/scenarios { CommandResult, run_command, start_command }
+import ./accuracy
+import ./probing { Millis, World }
 import ./simulation { grid, usual }
 import ./space
 
@@ -1725,4 +1727,49 @@ test "a route that's cut or added keeps its mirror listed, but not one added too
     Triples that no geometry could fit: 0
 
     """
+}
+
+// Each node's rows under "Recommended mirrors": a mirror's number, and its `actual ms`. The nodes
+// have to be named by their numbers.
+fn listed_in(printed: Str) -> List<List<(Int, Text)>> {
+  var lists = List<List<(Int, Text)>>()
+  for row in rows_under("Recommended mirrors", printed) {
+    starts_list = not row[1].contains(".")  // In a later row, that's the prediction.
+    if starts_list { lists.push([]) }
+    cells = if starts_list { row[1..] } else { row[..] }
+    if cells[0].to_int() is some(mirror) {
+      lists[lists.size - 1].push((mirror, cells[2..].join(" ")))
+    }
+  }
+
+  lists
+}
+
+fn World.report(self, options: Str) -> Text {
+  timeout = @plan().settings.timeout
+  report_of(@text(), "--duration 10s --threshold 0s --timeout {timeout} {options}")
+}
+
+test "a node is listed the best mirrors that it had a route to, and the first is judged" (
+  drawn: World,
+  few: Millis,
+) with scenarios {
+  top = Int(few) % 4 + 1
+  given = scenario.parse(drawn.text())
+  run = simulation.run(given, drawn.plan())
+  expected = List.filled_by(5, client => {
+    offered =
+      List.filled_by(5, id => id).filter(id => drawn.is_mirror(id) and drawn.had_route(client, id))
+    ranked =
+      offered.filter_map(id => (try mirrors.predict(run.nodes[client], run.nodes[id]), id)).sorted()
+    ranked.first_items(top).map(pick => pick.1)
+  })
+
+  printed = drawn.report("--top {top} --probe 1")
+  expect listed_in(printed).map(list => list.map(row => row.0)) == expected
+
+  firsts = expected.map(list => list.first().map(mirror => Size(mirror)))
+  verdict = accuracy.judge(firsts, given.mirrors, run.network, drawn.plan().settings.timeout)
+  expect rows_under("Extra delay", printed)[0][..4]
+    == ["recommended", "{verdict.nearest}", "{verdict.further}", "{verdict.failed}"]
 }

@@ -102,6 +102,11 @@ pub fn World.text(self) -> Text {
   text
 }
 
+// Whether there was a route at any time in the run.
+pub fn World.had_route(self, a: NodeId, b: NodeId) -> Bool {
+  a != b and (@route(a, b).delay is not none or @route(a, b).late is :rerouted(_))
+}
+
 // The delay at the end, if a probe would be answered in time.
 pub fn World.reach(self, a: NodeId, b: NodeId) -> Duration? {
   route = @route(a, b)
@@ -125,11 +130,7 @@ test "probing agrees with a model that has no clock and no messages" (world: Wor
   for client, prober in probers {
     var sent = 0, answers = List<(Duration, NodeId)>()
     for pick in mirrors.recommend(done.nodes, given.mirrors, client, 99) {
-      route = world.route(client, pick.mirror)
-      if answers.size == wanted or (route.delay is none and route.late is not :rerouted(_)) {
-        continue
-      }
-
+      if answers.size == wanted or not world.had_route(client, pick.mirror) { continue }
       if world.reach(client, pick.mirror) is some(delay) {
         answers.push((delay, pick.mirror))
         sent += 1
