@@ -7,8 +7,9 @@
 ## Rules that must always hold
 1. A reply counts at most once, and only against the ping or probe that caused it. Any other
    reply changes nothing. That holds across restarts too.
-2. My mirrors are listed by predicted delay, with ties settled by node number, and no mirror that's
-   left out is better than one that's listed.
+2. I'm never recommended a mirror that I never had a route to. The others are listed by predicted
+   delay, with ties settled by node number, and none that's left out is better than one that's
+   listed.
 3. A node's published position changes only after its working position has moved past the
    threshold, and it does change once that's by more than a nanosecond.
 4. A measurement never makes my working prediction for that neighbor worse, and no height is
@@ -65,9 +66,9 @@
 - One counted reply is enough for a prediction. A node with none since it last started has no
   prediction, so it isn't recommended, gets no recommendations, and is left out of the errors.
 - Predictions are rounded to the microsecond before they're compared.
-- Recommendations follow the prediction alone, so a mirror with no route can be listed, even ahead
-  of one that has a route. Its actual delay shows as `no route`. A mirror is never recommended to
-  itself.
+- For recommendations and probes, a node has a route in the same sense as for neighbors. So a mirror
+  whose route was cut is probed, and can be listed, even ahead of one that works. Its actual delay
+  shows as `no route`. A mirror is never recommended to itself.
 - A pair counts as `pinged` if either end sent the other a ping, even one that was lost.
 - An error is the absolute difference. The median and the 90% are the least errors that those
   shares of the pairs don't exceed.
@@ -80,8 +81,6 @@
   duplicate gets an answer through, the probe can measure more than the route's delay.
 - A new probe goes to the same mirror only after the last has timed out. A late reply to an earlier
   one is no answer, and isn't among the `answered`.
-- For probes, a node has a route in the same sense as for neighbors, so a mirror whose route was cut
-  is probed.
 - The probes' losses and duplicates come from the seed, and can fall differently with another
   `--probe`.
 - A node is judged even if the only mirrors in its reach have no prediction. It's never in reach of

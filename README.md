@@ -24,6 +24,9 @@ the published coordinates, so they mean nothing if the nodes never move far enou
 summary at the top of the report says how many counted a reply but never did. For delays of a few
 milliseconds or less, try `--threshold 0s`.
 
+A node is recommended only mirrors that it had a route to at some time in the run, and its row says
+`(none)` if that leaves none. If a listed mirror's route has been cut, `actual ms` says `no route`.
+
 It exits with 1 for a mistake in the scenario, 2 for a wrong option or a file that can't be read,
 and 3 if the report couldn't be written.
 
@@ -31,7 +34,7 @@ and 3 if the report couldn't be written.
 A prediction can be wrong, and a recommended mirror can be dead. With `--probe N`, each node goes
 down its recommendations after the run, past `--top` if need be, until N mirrors have answered a
 probe. It chooses the one that measured quickest. A mirror that doesn't answer within `--timeout`
-gets up to three probes, and one that the node never had a route to gets none.
+gets up to three probes.
 
     tmp/main examples/world.txt --probe 3
 
@@ -101,9 +104,10 @@ about a second, and 2,000 with random delays take about 20 seconds and 240 MB.
   its working position at the origin and its working height and confidence at 0, and keeps its
   counts of pings and replies. Until it counts another reply, it's never recommended or chosen, and
   gets no recommendations.
-- **Recommendations.** A node is recommended only mirrors, and never itself. They're in order of
-  predicted delay, from the published coordinates, and then of node number. A mirror that has a
-  prediction is left out only if the list is full of better ones.
+- **Recommendations.** A node is recommended only mirrors that it has a route to, in the same sense
+  as for neighbors, and never itself. They're in order of predicted delay, from the published
+  coordinates, and then of node number. A mirror that has such a route and a prediction is left out
+  only if the list is full of better ones.
 - **Probes.** A node probes only mirrors that it has a route to, in the same sense as for neighbors.
   When it tries a mirror, it sends at most three probes, and gives up only after the third. A reply
   counts exactly when it's the first to answer the latest probe, comes from that mirror, and arrives

@@ -56,8 +56,16 @@ fn simulate_and_report(given: Scenario, options: Options) -> Text uses nothing {
     }
   }
 
-  claim before mirrors.recommend(_, offered, _, _) { identical(offered, given.mirrors) }
-  claim before report.recommendations(_, _, limit) { limit == options.top }
+  // No mirror is kept from a node for want of a route that it has had.
+  claim before mirrors.recommend(_, offered, routes, client, _) {
+    identical(offered, given.mirrors) and every mirror in 0..routes.nodes() {
+      if simulation.has_route(given, options.duration, client, mirror) {
+        routes.between(client, mirror) is not none
+      }
+    }
+  }
+
+  claim before report.recommendations(_, _, _, limit) { limit == options.top }
   claim before report.prediction_errors(_, _, limit) { limit == options.errors }
   claim before triples.find(_, limit) { limit == options.triples }
 
@@ -73,7 +81,7 @@ fn simulate_and_report(given: Scenario, options: Options) -> Text uses nothing {
   var sections: List<Text> = [
     report.summary(plan, run),
     report.coordinates(given.names, run),
-    report.recommendations(given, run, options.top),
+    report.recommendations(given, plan, run, options.top),
   ]
   if options.probe > 0 {
     probers = probing.run(given, plan, run, options.probe)

@@ -497,8 +497,9 @@ test "195 clients whose only routes are to 5 mirrors all get recommendations" wi
   }
 
   printed = report_of(input, "--duration 20s")
-  expect printed.count("(none)") == 0
-  expect rows_under("Recommended mirrors", printed).size == 200 * 2
+  rows = rows_under("Recommended mirrors", printed)
+  for mirror in 0..5 { expect rows[mirror] == ["n{mirror}", "(none)"] }
+  expect printed.count("(none)") == 5 and rows.size == 5 + 195 * 2
   expect printed.starts_with("200 nodes sent 4,000 pings in 20s.\nReplies: 4,000 counted,")
 }
 
@@ -1572,7 +1573,7 @@ test "whichever nodes have just restarted, they're in no pick and no prediction"
   plan = Plan { ..usual, duration: 5s, seed }
   given = scenario.parse(input)
   run = simulation.run(given, plan)
-  picks = report.recommendations(given, run, 5)
+  picks = report.recommendations(given, plan, run, 5)
   chosen = report.chosen_mirrors(given.names, probing.run(given, plan, run, 5))
   errors = report.prediction_errors(given.names, run, 10)
   others = max(awake.size - 1, 0)

@@ -1,4 +1,5 @@
-// Recommends mirrors from what the nodes have published. It never sees the true delays.
+// Recommends mirrors from what the nodes have published. The true delays play no part in the order.
+import ./delays { DelayTable }
 import ./node { Node, NodeId }
 import ./space
 
@@ -18,14 +19,15 @@ spec fn is_better(a: Recommendation, b: Recommendation) -> Bool {
   a.predicted < b.predicted or (a.predicted == b.predicted and a.mirror < b.mirror)
 }
 
-// Returns up to `limit` mirrors for a client, best first.
+// Returns up to `limit` mirrors for a client, best first, from those that `routes` joins it to.
 pub fn recommend(
   nodes: [Node],
   mirrors: Set<NodeId>,
+  routes: DelayTable,
   client: NodeId,
   limit: Size,
 ) -> List<Recommendation> {
-  require client < nodes.size
+  require client < nodes.size, routes.nodes() == nodes.size
   claim result.size <= limit
   claim every i in 0..result.size {
     every j in 0..i { is_better(result[j], result[i]) }
@@ -35,6 +37,7 @@ pub fn recommend(
     pick.mirror < nodes.size
       and mirrors.has(pick.mirror)
       and pick.mirror != client
+      and routes.between(client, pick.mirror) is not none
       and predict(nodes[client], nodes[pick.mirror]) == pick.predicted
   }
 
@@ -43,10 +46,11 @@ pub fn recommend(
     nodes[pick.mirror].replies_since_start > 0 and nodes[client].replies_since_start > 0
   }
 
-  // A mirror that has a prediction is left out only if the list is full of better ones.
+  // A mirror that has a route and a prediction is left out only if the list is full of better ones.
   claim every mirror in 0..nodes.size {
     if mirrors.has(mirror)
         and mirror != client
+        and routes.between(client, mirror) is not none
         and predict(nodes[client], nodes[mirror]) is some(predicted) {
       result.has(Recommendation { mirror, predicted })
         or (result.size == limit
@@ -60,6 +64,7 @@ pub fn recommend(
     invariant every done in 0..mirror {
       if mirrors.has(done)
           and done != client
+          and routes.between(client, done) is not none
           and predict(nodes[client], nodes[done]) is some(delay) {
         candidates.has(Recommendation { mirror: done, predicted: delay })
       }
@@ -67,6 +72,7 @@ pub fn recommend(
 
     if mirrors.has(mirror)
         and mirror != client
+        and routes.between(client, mirror) is not none
         and predict(nodes[client], nodes[mirror]) is some(predicted) {
       candidates.push(Recommendation { mirror, predicted })
     }

@@ -1,4 +1,5 @@
 import random
+import ./delays { full_mesh }
 import ./node { Reply, Settings }
 import ./spring { Estimate }
 
@@ -24,7 +25,7 @@ fn everyone(nodes: [Node]) -> Set<NodeId> { Set.of(nodes.map(member => member.id
 
 test "the nearest mirror is first, and a tie goes to the lower number" {
   nodes = nodes_that_measured([80ms, 0ms, 16ms, 40ms, 16ms])
-  expect recommend(nodes, everyone(nodes), 1, 3) == [
+  expect recommend(nodes, everyone(nodes), full_mesh(nodes.size), 1, 3) == [
     Recommendation { mirror: 2, predicted: 2ms },
     Recommendation { mirror: 4, predicted: 2ms },
     Recommendation { mirror: 3, predicted: 5ms },
@@ -33,29 +34,43 @@ test "the nearest mirror is first, and a tie goes to the lower number" {
 
 test "a move that isn't published doesn't affect the order" {
   nodes = nodes_that_measured([80ms, 0ms, 16ms], threshold: 1s)
-  expect recommend(nodes, everyone(nodes), 1, 9).map(pick => pick.mirror) == [0, 2]
+  expect recommend(nodes, everyone(nodes), full_mesh(nodes.size), 1, 9).map(pick => pick.mirror)
+    == [0, 2]
 }
 
 test "a node that never got a reply isn't recommended, and gets no recommendations" {
   nodes = nodes_that_measured([8ms, none, 800ms])
-  expect recommend(nodes, everyone(nodes), 0, 9).map(pick => pick.mirror) == [2]
-  expect recommend(nodes, everyone(nodes), 1, 9) == []
+  expect recommend(nodes, everyone(nodes), full_mesh(nodes.size), 0, 9).map(pick => pick.mirror)
+    == [2]
+  expect recommend(nodes, everyone(nodes), full_mesh(nodes.size), 1, 9) == []
 }
 
 test "a node that restarted has no prediction until it counts another reply" {
   var nodes = nodes_that_measured([8ms, 16ms, 800ms])
   nodes[1].restart()
   ping = nodes[1].ping(0, 1s)
-  expect recommend(nodes, everyone(nodes), 0, 9).map(pick => pick.mirror) == [2]
-  expect recommend(nodes, everyone(nodes), 1, 9) == []
+  expect recommend(nodes, everyone(nodes), full_mesh(nodes.size), 0, 9).map(pick => pick.mirror)
+    == [2]
+  expect recommend(nodes, everyone(nodes), full_mesh(nodes.size), 1, 9) == []
 
   reply = nodes[0].answer(ping)
   expect nodes[1].receive(reply, 1.008s) == 8ms
-  expect recommend(nodes, everyone(nodes), 0, 9).map(pick => pick.mirror) == [1, 2]
-  expect recommend(nodes, everyone(nodes), 1, 9).map(pick => pick.mirror) == [0, 2]
+  expect recommend(nodes, everyone(nodes), full_mesh(nodes.size), 0, 9).map(pick => pick.mirror)
+    == [1, 2]
+  expect recommend(nodes, everyone(nodes), full_mesh(nodes.size), 1, 9).map(pick => pick.mirror)
+    == [0, 2]
 }
 
 test "only mirrors are recommended" {
   nodes = nodes_that_measured([8ms, 8ms, 800ms])
-  expect recommend(nodes, Set.of([0, 2]), 0, 9).map(pick => pick.mirror) == [2]
+  expect recommend(nodes, Set.of([0, 2]), full_mesh(nodes.size), 0, 9).map(pick => pick.mirror)
+    == [2]
+}
+
+test "a mirror with no route is left out, and the next ones fill the list" {
+  nodes = nodes_that_measured([0ms, 8ms, 16ms, 24ms, 32ms])
+  var routes = full_mesh(nodes.size)
+  routes.set(0, 1, none)
+  expect recommend(nodes, everyone(nodes), routes, 0, 2).map(pick => pick.mirror) == [2, 3]
+  expect recommend(nodes, Set.of([1]), routes, 0, 2) == []
 }

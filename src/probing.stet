@@ -34,11 +34,11 @@ pub fn run(scenario: Scenario, plan: Plan, done: Simulation, wanted: Size) -> Li
   var probers = List<Prober>()
   for member in done.nodes {
     var prober = Prober.new(member)
-    for pick in mirrors.recommend(done.nodes, scenario.mirrors, member.id, done.nodes.size) {
+    for pick in mirrors.recommend(
+      done.nodes, scenario.mirrors, routes, member.id, done.nodes.size,
+    ) {
       if prober.probes_answered == wanted { break }
-      if routes.between(member.id, pick.mirror) is not none {
-        try_mirror(edit prober, pick.mirror, done.nodes, edit network)
-      }
+      try_mirror(edit prober, pick.mirror, done.nodes, edit network)
     }
 
     probers.push(prober)

@@ -1,3 +1,4 @@
+import ./delays { full_mesh }
 import ./simulation { grid, usual }
 
 fn plan_with(timeout: Duration, seed: Int = 1) -> Plan {
@@ -33,6 +34,7 @@ test "the last mirror is timed exactly, after the longest timeouts at all the ot
   last = mirrors.recommend(
     simulation.run(scenario.parse(crowd_with([])), plan).nodes,
     Set.of(List.filled_by(30, id => id)),
+    full_mesh(30),
     0,
     29,
   )[28].mirror
@@ -120,7 +122,7 @@ pub fn World.reach(self, a: NodeId, b: NodeId) -> Duration? {
   Int(delay) * 1ms
 }
 
-// The model is written from the ticket, and shares only the list of recommendations with the code.
+// The model is written from the ticket, and shares only the order of the mirrors with the code.
 test "probing agrees with a model that has no clock and no messages" (world: World, few: Millis) {
   wanted = Int(few) % 4 + 1
   given = scenario.parse(world.text())
@@ -129,7 +131,7 @@ test "probing agrees with a model that has no clock and no messages" (world: Wor
   expect probers.size == 5
   for client, prober in probers {
     var sent = 0, answers = List<(Duration, NodeId)>()
-    for pick in mirrors.recommend(done.nodes, given.mirrors, client, 99) {
+    for pick in mirrors.recommend(done.nodes, given.mirrors, full_mesh(5), client, 99) {
       if answers.size == wanted or not world.had_route(client, pick.mirror) { continue }
       if world.reach(client, pick.mirror) is some(delay) {
         answers.push((delay, pick.mirror))

@@ -164,6 +164,13 @@ fn choose_neighbors(scenario: Scenario, plan: Plan) -> List<List<NodeId>> {
 
 // Returns the table with the routes that are added before the end, and without any being cut.
 pub fn all_routes(scenario: Scenario, end: Duration) -> DelayTable {
+  claim result.nodes() == scenario.delays.nodes()
+  claim every a in 0..result.nodes() {
+    every b in 0..result.nodes() {
+      a == b or (result.rows[a][b] is not none) == has_route(scenario, end, a, b)
+    }
+  }
+
   var routes = scenario.delays
   for at, scheduled in scenario.changes {
     invariant routes.nodes() == scenario.delays.nodes()

@@ -170,7 +170,9 @@ test "in the example, at least 20 of the 24 cities are sent to their nearest mir
   for client in 0..24 {
     others = given.mirrors.keys().filter(mirror => mirror != client)
     nearest = others.min_by(mirror => done.delays().between(client, mirror) else 24h)
-    if mirrors.recommend(done.nodes, given.mirrors, client, 1)[0].mirror == nearest { right += 1 }
+    if mirrors.recommend(done.nodes, given.mirrors, given.delays, client, 1)[0].mirror == nearest {
+      right += 1
+    }
   }
 
   expect right >= 20
