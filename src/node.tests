@@ -1,3 +1,4 @@
+import vectors { vec3 }
 import ./space { Sample, at }
 
 fn node(id: NodeId, threshold: Duration = 0ms) -> Node {
@@ -225,4 +226,72 @@ test "no reply makes a node's working prediction for that neighbor worse" (
     expect min(before, measured) <= after <= max(before, measured)
     expect asker.working.coordinate.height >= 0.0
   }
+}
+
+// Eight nodes that have learned their places exactly, at the corners of a 100ms cube that has
+// drifted by `drift`. The bits of a node's number are its x, y and z.
+fn cube(drift: space.Position, seed: Int) -> List<Node> {
+  List.filled_by(8, id => {
+    corner = vec3(F64(id % 2), F64(id / 2 % 2), F64(id / 4)).scale(100.0)
+    coordinate = Coordinate { position: drift + corner, height: 5.0 }
+    Node {
+      ..Node.new(id, Settings { timeout: 1s, threshold: 0s }, random.stream(seed, id)),
+      working: Estimate { coordinate, confidence: 0.9 },
+      published: coordinate,
+    }
+  })
+}
+
+fn predicted(nodes: [Node], a: NodeId, b: NodeId) -> Duration {
+  space.predicted_delay(nodes[a].published, nodes[b].published)
+}
+
+// Each node pings one other, and takes them in turn from round to round.
+fn play_round(edit nodes: List<Node>, round: Int, truth: [Node]) {
+  for from in 0..8 {
+    to = (from + 1 + round % 7) % 8
+    ping = nodes[from].ping(to, round * 1s)
+    reply = nodes[to].answer(ping)
+    delay = predicted(truth, from, to)
+    expect nodes[from].receive(reply, round * 1s + delay) == delay
+  }
+}
+
+fn worst_error(nodes: [Node], among: [NodeId], truth: [Node]) -> Duration {
+  among
+      .flat_map(a => among.map(b => if a == b {
+        0s
+      } else {
+        (predicted(nodes, a, b) - predicted(truth, a, b)).abs()
+      }))
+      .max()
+    else 0s
+}
+
+type Corner = u8 where it <= 7
+type Round = u8 where 1 <= it <= 30
+
+// The cube's delays are 110ms to 183ms. With no drift, the two errors reach about 60ms and 115ms.
+test "however far the map has drifted, restarts leave the others' predictions near the truth" (
+  direction: Sample,
+  restarts: List<(Round, Corner)>,
+  seed: Int,
+) {
+  truth = cube(direction.coordinate().position.scale(each(0.0, 0.1, 1.0, 1000.0)), seed)
+  everyone: List<NodeId> = List.filled_by(8, id => id)
+  var nodes = copy truth, others = copy everyone
+  for round in 0..60 {
+    for (when, id) in restarts {
+      if when == round {
+        nodes[id].restart()
+        others.retain(other => other != id)
+      }
+    }
+
+    play_round(edit nodes, round, truth)
+    expect worst_error(nodes, others, truth) < 110ms
+  }
+
+  // Those that restarted are on one map with the rest, though they may still be settling into it.
+  expect worst_error(nodes, everyone, truth) < 183ms
 }
