@@ -1,8 +1,8 @@
 # Notes
 ## Open questions
-- Should a restart publish the origin even when that's within the threshold of what the node last
-  published? SPEC.md and rule 3 forbid it, so it doesn't, and such a node's row isn't all zeros. The
-  node has no prediction either way, until it counts another reply.
+- How long should nodes that restarted together look for the old map? They give up after 100 replies
+  from each other, since it may be gone. If they were only cut off from it, and it has drifted, they
+  then disturb it on their return, as any node does after days of 100% loss.
 
 ## Rules that must always hold
 1. A reply counts at most once, and only against the ping or probe that caused it. Any other
@@ -26,6 +26,7 @@
 10. Apart from its two sections, `--probe` changes nothing in the report.
 11. A node that has counted no reply since it last restarted is never recommended or chosen.
 12. Restarts play no part in the report of a scenario that has none, or has them only at 0s.
+13. A restart disturbs the other nodes about as little after a week as after half an hour.
 
 ## Other rules
 - A node's neighbors are chosen at random from the seed, among the nodes that it has a route to at
@@ -43,7 +44,12 @@
 - All nodes start at the origin, and each one's first move swerves at random, so that they spread
   out in all three dimensions. So does its first move after a restart, in a new direction.
 - A restart puts a node's working position at the origin, and its working height and confidence at
-  0. Those are published at once, by the usual threshold, and a change counts as one update.
+  0. Those are published at once, by the usual threshold, and a change counts as one update. A
+  published position or height within the threshold of 0 stays as it was.
+- A node that restarts after its first ping is lost, until it counts a reply from a node that isn't,
+  or 100 from nodes that are. If just one end of a ping is lost, and the working prediction is over
+  twice the measurement, the reply counts but is no ordinary pull. If the lost node sent the ping, it
+  jumps to fit the measurement. If the other did, it keeps its coordinates and its confidence.
 - A restart takes no time, and comes before whatever the node sends or receives at the same time.
   The node keeps its number, its neighbors and its turns, and a mirror is still a mirror. The counts
   of pings, replies and updates, and which pairs were `pinged`, cover the whole run.

@@ -86,6 +86,9 @@ Until it counts another reply it has no prediction, so it isn't recommended or c
 recommendations, and is left out of the errors. It keeps its neighbors and its turns, and the
 report's counts still cover the whole run. A node can restart any number of times.
 
+In a long run the whole map drifts from the origin, which changes no prediction. A node that has
+restarted doesn't drag the others back there. It jumps to them at its first reply from one of them.
+
 Nodes are numbered from 0, in the order of their rows. The table has to be symmetric, and a delay
 can be up to a day. The search for triples takes most of the time on a large table: 500 nodes take
 about a second, and 2,000 with random delays take about 20 seconds and 240 MB.
@@ -95,7 +98,7 @@ about a second, and 2,000 with random delays take about 20 seconds and 240 MB.
   the end of the run. It's given as many different neighbors as its routes and `--neighbors` allow.
 - **Replies.** A reply counts exactly when it's the first to answer a ping, comes from the node that
   was pinged, and arrives within the timeout, with no restart of the pinging node in between. It's
-  timed from that ping, and pulls the node's spring once, by that time and the reply's coordinates.
+  timed from that ping, and goes to the node's spring once, with that time and the reply's estimate.
   Any other reply changes nothing in the node.
 - **Publishing.** A node's published position or height changes only when the working one is further
   from it than the threshold. It always changes once that's by more than a nanosecond, which allows
@@ -150,7 +153,8 @@ also rely on these steps, which are only tested:
 - The loop that drives the probes, and the extra delays, against models with missing, cut and lossy
   routes. Partial losses, and the longest timeout on a large table, have their own tests.
 - That `--probe` changes nothing in the report but its two sections.
-- That a restart at 0s changes nothing in the report.
+- That a restart at 0s changes nothing in the report, and that restarts disturb the other nodes
+  little, however far the map has drifted.
 - All that's printed. The table of coordinates is compared with a model of the threshold rule, and
   the recommendations with that table.
 

@@ -137,7 +137,7 @@ test "a restart is published at once, and keeps the counts" {
   // The second changes nothing that's published, so it isn't an update.
   for _ in 0..2 {
     asker.restart()
-    expect asker.working == Estimate { coordinate: at(0.0, 0.0, 0.0), confidence: 0.0 }
+    expect asker.working.coordinate == at(0.0, 0.0, 0.0) and asker.working.confidence == 0.0
     expect asker.published == space.origin and asker.publications == 3
     expect asker.pings_sent == 2 and asker.replies_counted == 2
   }
@@ -203,20 +203,35 @@ test "what's published is never further behind than the threshold, and a nanosec
 // The neighbor may stand exactly where the node does, which generated positions seldom would.
 type Place = same_position | elsewhere(Sample)
 type Percent = u8 where it <= 99
-data Measurement { place: Place, confidence: Percent, micros: u16, scale: Few }
+
+data Measurement {
+  place: Place,
+  confidence: Percent,
+  micros: u16,
+  scale: Few,
+  follows_restart: Bool,
+  is_neighbor_lost: Bool,
+}
 
 test "no reply makes a node's working prediction for that neighbor worse" (
   measurements: List<Measurement>,
   seed: Int,
 ) {
   var asker = Node.new(0, Settings { timeout: 24h, threshold: 2ms }, random.new(seed))
+  has_restarts = each(false, true)
   for each_one in measurements {
+    if has_restarts and each_one.follows_restart { asker.restart() }
     neighbor = match each_one.place {
       :same_position => asker.working.coordinate
       :elsewhere(sample) => sample.coordinate()
     }
 
-    estimate = Estimate { coordinate: neighbor, confidence: F64(each_one.confidence) / 100.0 }
+    estimate = Estimate {
+      coordinate: neighbor,
+      confidence: F64(each_one.confidence) / 100.0,
+      lost_for: if has_restarts and each_one.is_neighbor_lost { 1 } else { 0 },
+    }
+
     measured = Int(each_one.micros) * 100.pow(each_one.scale) * 1us  // Up to 18 hours.
     before = space.predicted_delay(asker.working.coordinate, neighbor)
     id = asker.ping(1, 0s).id

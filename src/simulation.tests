@@ -119,6 +119,21 @@ test "nodes learn their places again after a restart" {
   expect done.error(0, 1) == 0s
 }
 
+// Nobody pings c, so the other two have no way to learn where the old map was.
+test "a node follows its neighbors when they have all restarted together" {
+  line = "node a 0 40 10\nnode b 40 0 50\nnode c 10 50 0\n"
+  given =
+    scenario.parse(line + "route a c 500\nat 5m route a c 10\nat 5m restart a\nat 5m restart b")
+  seed = List
+      .filled_by(100, id => id)
+      .first_where(
+        seed => choose_neighbors(given, Plan { ..usual, neighbors: 1, seed }) == [[1], [0], [0]]
+      )
+    else panic("one seed in eight has these neighbors")
+  done = run(given, Plan { ..usual, duration: 20m, neighbors: 1, seed })
+  expect done.error(0, 1) == 0s and done.error(0, 2) < 1ms
+}
+
 test "a node by itself pings nobody" { expect run(scenario.parse("node a 0"), usual).sent() == 0 }
 
 // With fewer neighbors the springs are slack, and the last few milliseconds take far longer.

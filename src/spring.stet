@@ -11,16 +11,40 @@ const stiffness = 0.25
 // The most that one measurement counts for in a node's confidence.
 const confidence_gain = 0.25
 
+// How many replies from other lost nodes it takes for one to give up looking for the map. Without a
+// limit, nodes that all restarted together would be lost for good.
+const patience = 100
+
 pub type Confidence = F64 where 0.0 <= it <= max_confidence
 
 // Where a node believes that it is, and how well that has predicted its recent measurements.
-pub data Estimate { coordinate: Coordinate = space.origin, confidence: Confidence = 0.0 }
+pub data Estimate {
+  coordinate: Coordinate = space.origin,
+  confidence: Confidence = 0.0,
+  lost_for: Size = 0,  // The node is lost for at most this many more replies.
+}
+
+// Springs only hold the distances between nodes, so their map can drift far from the origin. A
+// node that goes back there is lost, until it hears from one that isn't.
+pub const lost = Estimate { lost_for: patience }
+
+pub fn Estimate.is_lost(self) -> Bool { @lost_for > 0 }
 
 // Returns a node's estimate after it has measured a round trip to a neighbor. `escape` is a random
-// direction of length 1, for the node's first move, and for when the two are at the same position.
+// direction of length 1, for a first move or a jump, and for when the two are at the same position.
 pub fn nudge(own: Estimate, neighbor: Estimate, measured: Duration, escape: Position) -> Estimate {
+  // No reply makes a node lost. One that's lost is so for fewer replies each time, and for no more
+  // once it has heard from a node that isn't.
+  claim result.lost_for <= max(own.lost_for - 1, 0)
+  claim neighbor.is_lost() or not result.is_lost()
+
   predicted = space.path_length(own.coordinate, neighbor.coordinate)
   actual = space.to_milliseconds(measured)
+
+  // A spring from a lost node to the map may be stretched by the whole drift. If it's to over twice
+  // its length, the lost end jumps to the other, which stays put.
+  is_adrift = own.is_lost() != neighbor.is_lost() and predicted > 2.0 * actual
+  if is_adrift and neighbor.is_lost() { return own }
 
   // The less confident end of the spring gives way more.
   own_doubt = 1.0 - own.confidence
@@ -30,9 +54,21 @@ pub fn nudge(own: Estimate, neighbor: Estimate, measured: Duration, escape: Posi
   confidence =
     own.confidence + confidence_gain * weight * (agreement(predicted, actual) - own.confidence)
   Estimate {
-    coordinate: pushed(own.coordinate, neighbor.coordinate.position, push, escape),
+    coordinate: if is_adrift {
+      beside(neighbor.coordinate, actual, escape)
+    } else {
+      pushed(own.coordinate, neighbor.coordinate.position, push, escape)
+    },
     confidence: min(confidence, max_confidence),
+    lost_for: if own.is_lost() and neighbor.is_lost() { own.lost_for - 1 } else { 0 },
   }
+}
+
+// Returns a coordinate whose path to `other` has this length, or is as short as `other`'s height
+// allows. The position and the height take half each.
+fn beside(other: Coordinate, length: F64, direction: Position) -> Coordinate {
+  half = max(length - other.height, 0.0) / 2.0
+  Coordinate { position: other.position + direction.scale(half), height: half }
 }
 
 // Returns 1 for a perfect prediction, and less for a worse one, down to 0.
