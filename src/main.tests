@@ -1037,7 +1037,7 @@ test "a mirror that's cut off or loses everything gets three probes" with scenar
            east          64.213     70.000
     a      east          28.549   no route
            west          29.676     30.000
-    b      west          30.996     25.000
+    b      west          30.996   all lost
            east          48.420     50.000
 
     Chosen mirrors
@@ -1274,7 +1274,7 @@ test "only nodes with a mirror in reach are judged, even if it has no prediction
     Recommended mirrors
     node  mirror  predicted ms  actual ms
     m     (none)
-    a     m              4.187     10.000
+    a     m              4.187   all lost
     b     (none)
     c     (none)
 
@@ -1773,4 +1773,117 @@ test "a node is listed the best mirrors that it had a route to, and the first is
   verdict = accuracy.judge(firsts, given.mirrors, run.network, drawn.plan().settings.timeout)
   expect rows_under("Extra delay", printed)[0][..4]
     == ["recommended", "{verdict.nearest}", "{verdict.further}", "{verdict.failed}"]
+}
+
+test "a mirror that loses everything keeps its place, and shows as all lost" with scenarios {
+  input = """
+    node c    0 10 50
+    node near 10 0 50
+    node far  50 50 0
+    mirrors near far
+    at 1m loss 100% c near
+    """
+  options = "--probe 1 --errors 1"
+  expect report_of(input, options) == """
+    3 nodes sent 5,400 pings in 30m0s.
+    Replies: 3,660 counted, 0 ignored as repeated or late.
+
+    Published coordinates
+    #  node  x ms  y ms  z ms  height ms  confidence  replies  updates
+    0  c     -6.7  -3.4   0.2        5.5        0.99      930        7
+    1  near  -7.6  -3.8  -0.2        7.3        0.99      930        4
+    2  far   14.0   6.1   8.6       15.9        0.99    1,800        6
+
+    Recommended mirrors
+    node  mirror  predicted ms  actual ms
+    c     near          13.880   all lost
+          far           45.657     50.000
+    near  far           48.501     50.000
+    far   near          48.501     50.000
+
+    Chosen mirrors
+    node  mirror  measured ms  probes
+    c     far          50.000       4
+    near  far          50.000       1
+    far   near         50.000       1
+    Probes: 6 sent, 3 answered.
+
+    Extra delay over the nearest mirror
+    pick         nearest  further  failed  mean ms  90% ms  worst ms
+    recommended        2        0       1    0.000   0.000     0.000
+    chosen             3        0       0    0.000   0.000     0.000
+
+    Prediction errors
+    pairs         count  median ms  90% ms  worst ms
+    pinged            3      3.880   4.343     4.343
+    never pinged      0
+
+    Worst predictions
+    from  to   predicted ms  actual ms
+    c     far        45.657     50.000
+
+    Triples that no geometry could fit: 0
+
+    """
+}
+
+test "a mirror is all lost only at a loss of 100% at the end, on a route that isn't cut"
+    with scenarios {
+  input = """
+    node c 0 20 30 40 50
+    node cut 20 0 30 40 50
+    node lossy 30 30 0 40 50
+    node healed 40 40 40 0 50
+    node dead 50 50 50 50 0
+    mirrors cut lossy healed dead
+    at 40s loss 100% c healed
+    at 50s loss 0% c healed
+    at 59s loss 100% c cut
+    at 59s route c cut -
+    at 59s loss 99.9% c lossy
+    at 59s loss 100% dead c
+    at 1m loss 100%
+    """
+  options = "--duration 1m --top 4 --errors 0 --triples 0"
+  expect report_of(input, options) == """
+    5 nodes sent 300 pings in 1m0s.
+    Replies: 293 counted, 0 ignored as repeated or late.
+    The run ended before 1 change in the scenario.
+
+    Published coordinates
+    #  node    x ms  y ms  z ms  height ms  confidence  replies  updates
+    0  c        0.5   4.2   5.2        8.3        0.96       56        4
+    1  cut     -0.9   3.8   4.3       10.7        0.97       60        6
+    2  lossy   -3.4   0.7   8.2       10.5        0.97       60        5
+    3  healed   8.1  -5.8  -3.1       11.4        0.97       57        6
+    4  dead    -8.5  -9.4  -9.2       14.8        0.99       60        6
+
+    Recommended mirrors
+    node    mirror  predicted ms  actual ms
+    c       cut           20.590   no route
+            lossy         24.851     30.000
+            healed        34.756     40.000
+            dead          44.797   all lost
+    cut     lossy         26.741     30.000
+            healed        37.239     40.000
+            dead          45.852     50.000
+    lossy   cut           26.741     30.000
+            healed        39.383     40.000
+            dead          46.041     50.000
+    healed  cut           37.239     40.000
+            lossy         39.383     40.000
+            dead          44.356     50.000
+    dead    healed        44.356     50.000
+            cut           45.852     50.000
+            lossy         46.041     50.000
+
+    Prediction errors
+    pairs         count  median ms  90% ms  worst ms
+    pinged            9      4.148   5.644     5.644
+    never pinged      0
+    Left out: 1 pair with no route or no prediction.
+
+    Triples that no geometry could fit: 0
+
+    """
 }
