@@ -1887,3 +1887,11 @@ test "a mirror is all lost only at a loss of 100% at the end, on a route that is
 
     """
 }
+
+test "a listed mirror shows a delay only if a message could get through, and else says why not" (
+  drawn: World,
+) with scenarios {
+  for client, list in listed_in(drawn.report("--top 4")) {
+    for (mirror, actual) in list { expect actual == drawn.actual(client, mirror) }
+  }
+}

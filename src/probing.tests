@@ -109,6 +109,17 @@ pub fn World.had_route(self, a: NodeId, b: NodeId) -> Bool {
   a != b and (@route(a, b).delay is not none or @route(a, b).late is :rerouted(_))
 }
 
+// What a recommendation's `actual ms` has to say of the route as it is at the end.
+pub fn World.actual(self, a: NodeId, b: NodeId) -> Text {
+  route = @route(a, b)
+  match (route.delay, route.late) {
+    (_, :rerouted(delay)) => "{delay}.000"
+    (none, _) | (_, :cut) => "no route"
+    (_, :lossy) => "all lost"
+    (some(delay), _) => "{delay}.000"
+  }
+}
+
 // The delay at the end, if a probe would be answered in time.
 pub fn World.reach(self, a: NodeId, b: NodeId) -> Duration? {
   route = @route(a, b)
