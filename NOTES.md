@@ -65,7 +65,7 @@
 - Pings stop at the end of the run, but messages that are on their way still arrive. A change at or
   after the end isn't made, and the report says so.
 - Actual delays, errors and triples use the table as it is at the end. A pair with no route is left
-  out of the errors and the triples.
+  out of the errors and the triples, but one that loses every message isn't.
 - A coordinate that rounds to zero prints as `0.0`, with no sign.
 - Recommendations and the reported errors use the published coordinates. The springs use the working
   ones, which rule 4 is about. A published prediction lags, and can get worse when it catches up.
@@ -73,8 +73,8 @@
   prediction, so it isn't recommended, gets no recommendations, and is left out of the errors.
 - Predictions are rounded to the microsecond before they're compared.
 - For recommendations and probes, a node has a route in the same sense as for neighbors. So a mirror
-  whose route was cut is probed, and can be listed, even ahead of one that works. Its actual delay
-  shows as `no route`. A mirror is never recommended to itself.
+  whose route was cut is probed, and can be listed, even ahead of one that works. So can one that
+  loses every message. A mirror is never recommended to itself.
 - A pair counts as `pinged` if either end sent the other a ping, even one that was lost.
 - An error is the absolute difference. The median and the 90% are the least errors that those
   shares of the pairs don't exceed.

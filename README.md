@@ -25,7 +25,8 @@ summary at the top of the report says how many counted a reply but never did. Fo
 milliseconds or less, try `--threshold 0s`.
 
 A node is recommended only mirrors that it had a route to at some time in the run, and its row says
-`(none)` if that leaves none. If a listed mirror's route has been cut, `actual ms` says `no route`.
+`(none)` if that leaves none. If a listed mirror's route is cut at the end, `actual ms` says
+`no route`. Otherwise, if its loss is 100% then, it says `all lost`.
 
 It exits with 1 for a mistake in the scenario, 2 for a wrong option or a file that can't be read,
 and 3 if the report couldn't be written.

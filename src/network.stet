@@ -75,10 +75,12 @@ pub fn Network.advance(edit self, now: Duration) {
   }
 }
 
+pub fn Network.loses_all(self, a: NodeId, b: NodeId) -> Bool { @loss.probability(a, b) == 1.0 }
+
 // Returns the round trip between two nodes, if a ping could be answered within the timeout.
 pub fn Network.reach(self, a: NodeId, b: NodeId, timeout: Duration) -> Delay? {
   delay = try @delays.between(a, b)
-  if delay <= timeout and @loss.probability(a, b) < 1.0 { delay } else { none }
+  if delay <= timeout and not @loses_all(a, b) { delay } else { none }
 }
 
 pub fn Network.send(edit self, message: Message, now: Duration) {

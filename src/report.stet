@@ -80,10 +80,10 @@ pub fn recommendations(given: Scenario, plan: Plan, run: Simulation, limit: Size
     picks = mirrors.recommend(run.nodes, given.mirrors, routes, client, limit)
     if picks.is_empty() { rows.push([name, "(none)"]) }
     for place, pick in picks {
-      actual = if run.delays().between(client, pick.mirror) is some(delay) {
-        milliseconds(delay)
-      } else {
-        "no route"
+      actual = match run.delays().between(client, pick.mirror) {
+        none => "no route"
+        some(_) if run.network.loses_all(client, pick.mirror) => "all lost"
+        some(delay) => milliseconds(delay)
       }
 
       rows.push([
