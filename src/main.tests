@@ -1895,3 +1895,15 @@ test "a listed mirror shows a delay only if a message could get through, and els
     for (mirror, actual) in list { expect actual == drawn.actual(client, mirror) }
   }
 }
+
+test "a line with an unknown first word is reported, and not an earlier one" with scenarios {
+  (input, line) = each(
+    ("node a 0 10 20\nnode b 10 0 30\nnod c 20 30 0\n", 3),
+    ("# delays\nnode a 0 10\nnode b 11 0\nmirrors zed\n\nlos 5%\nmirror a\n", 6),
+  )
+  message = "expected `node`, `mirrors`, or a change such as `at 10m loss 5%`"
+  with_tool(() => {
+    expect run_command("-", input: input)
+      == CommandResult { exit_code: 1, stderr: "roundtrips: line {line}: {message}\n" }
+  })
+}
