@@ -99,3 +99,26 @@ test "a wrong change is refused" {
   )
   expect mistake_in(two_nodes + line) == "3: {message}"
 }
+
+// Lines that start with each known word, or with none. Some are right, and some are mistakes.
+const known_lines: List<Text> = [
+  "", "# nod", "node a 0 1", " node b 1 0", "node b 2 0", "node", "mirrors a", "mirrors zed", "at",
+  "at 1s nod", "at 1s loss 5%", "route a b 5", "route a", "loss 5%", "loss", "duplicate 5% a b",
+  "duplicate x", "restart a", "restart#",
+]
+
+const unknown_lines: List<Text> = [
+  "nod b 1 0", "Node a 0 1", "nodes", "\tmirror a", "b 1 0", "1s loss 5%", "los 5% # loss", "at1s",
+]
+
+test "the first line with an unknown first word is reported, whatever else is wrong" (
+  above: List<u8>,
+  below: List<u8>,
+) {
+  any_lines = known_lines + unknown_lines
+  lines = above.map(pick => known_lines[Int(pick) % known_lines.size])
+    + [unknown_lines[each(0..unknown_lines.size)]]
+    + below.map(pick => any_lines[Int(pick) % any_lines.size])
+  expect mistake_in(lines.join("\n"))
+    == "{above.size + 1}: expected `node`, `mirrors`, or a change such as `at 10m loss 5%`"
+}
