@@ -56,6 +56,8 @@
 - A node that restarts forgets the pings that it was waiting for, so their replies are among those
   `ignored as repeated or late`. What it had already sent still arrives, and a reply among that
   counts, with the coordinates that it was sent with.
+- The first line that starts with an unknown word is reported ahead of any other mistake in the
+  scenario. But a file that isn't UTF-8 is refused as that, before any of its lines are read.
 - Delays are rounded up to the microsecond, and the table is checked for symmetry after that. It
   never makes an impossible triple out of delays that fit, but can hide one whose detour saves under
   2 microseconds.

@@ -20,8 +20,18 @@ data Line { number: Int, words: List<Str> }
 
 fn Line.mistake(self, message: Str) -> Mistake { Mistake { line: @number, message } }
 
+const unknown_line = "expected `node`, `mirrors`, or a change such as `at 10m loss 5%`"
+
 pub fn parse(text: Str) -> Scenario {
   lines = split_lines(text)
+
+  // This comes first, since a mistyped line may be a row that the other lines depend on.
+  for line in lines {
+    if line.words[0] is not "node" | "mirrors" | "at" | "route" | "loss" | "duplicate" | "restart" {
+      fail line.mistake(unknown_line)
+    }
+  }
+
   rows = lines.filter(line => line.words[0] == "node")
   numbers = number_nodes(rows)
   delays = parse_table(rows)
@@ -110,7 +120,7 @@ fn Line.change(self, words: [Str], numbers: Map<Text, NodeId>) -> Change {
     ["duplicate", share, ..] => :duplication(@routes(words[2..], numbers), @percent(share))
     ["restart", name] => :restart(@node(name, numbers))
     ["restart", ..] => fail @mistake("expected `restart NODE`")
-    else => fail @mistake("expected `node`, `mirrors`, or a change such as `at 10m loss 5%`")
+    else => fail @mistake(unknown_line)
   }
 }
 
