@@ -1907,3 +1907,77 @@ test "a line with an unknown first word is reported, and not an earlier one" wit
       == CommandResult { exit_code: 1, stderr: "roundtrips: line {line}: {message}\n" }
   })
 }
+
+test "a lone node's report comes at once, however long the run" with scenarios {
+  input = """
+    node a 0
+    """
+  options = "--duration 1000y"
+  expect report_of(input, options) == """
+    1 node sent 0 pings in 8760000h0m0s.
+    Replies: 0 counted, 0 ignored as repeated or late.
+
+    Published coordinates
+    #  node  x ms  y ms  z ms  height ms  confidence  replies  updates
+    0  a      0.0   0.0   0.0        0.0        0.00        0        0
+
+    Recommended mirrors
+    node  mirror  predicted ms  actual ms
+    a     (none)
+
+    Prediction errors
+    pairs         count  median ms  90% ms  worst ms
+    pinged            0
+    never pinged      0
+
+    Triples that no geometry could fit: 0
+
+    """
+}
+
+test "with no route before the end, the report comes at once, whatever the interval"
+    with scenarios {
+  input = """
+    node a 0 -
+    node b - 0
+    at 5m restart a
+    at 1h route a b -
+    at 1000y route a b 10
+    """
+  options = "--duration 1000y --interval 1us --probe 1"
+  expect report_of(input, options) == """
+    2 nodes sent 0 pings in 8760000h0m0s.
+    Replies: 0 counted, 0 ignored as repeated or late.
+    The run ended before 1 change in the scenario.
+
+    Published coordinates
+    #  node  x ms  y ms  z ms  height ms  confidence  replies  updates
+    0  a      0.0   0.0   0.0        0.0        0.00        0        0
+    1  b      0.0   0.0   0.0        0.0        0.00        0        0
+
+    Recommended mirrors
+    node  mirror  predicted ms  actual ms
+    a     (none)
+    b     (none)
+
+    Chosen mirrors
+    node  mirror  measured ms  probes
+    a     (none)            -       0
+    b     (none)            -       0
+    Probes: 0 sent, 0 answered.
+
+    Extra delay over the nearest mirror
+    pick         nearest  further  failed  mean ms  90% ms  worst ms
+    recommended        0        0       0
+    chosen             0        0       0
+
+    Prediction errors
+    pairs         count  median ms  90% ms  worst ms
+    pinged            0
+    never pinged      0
+    Left out: 1 pair with no route or no prediction.
+
+    Triples that no geometry could fit: 0
+
+    """
+}
