@@ -391,3 +391,29 @@ test "a node pings as many others as its routes and the plan allow, and no node 
     expect done.nodes[a].pings_sent == if routes.is_empty() { 0 } else { end * 4 }
   }
 }
+
+// Lines that give no node a route before the end.
+type Idle = cut | routed_at_end | lossy | doubled | restarted
+
+test "with no routes, a run of any length ends at once, and still makes its changes" (
+  nodes: Short,
+  lines: List<Idle>,
+  duration: Period,
+  interval: Period,
+) {
+  count = Int(nodes) + 2
+  rows = List.filled_by(count, id => "node {id}{" -".repeat(count)}\n")
+  (end, gap) = each((duration, interval), (max_period, interval), (duration, 1us))
+  changes = lines.map(line => match line {
+    :cut => "route 0 1 -\n"
+    :routed_at_end => "at {end} route 0 1 5\n"
+    :lossy => "loss 100%\n"
+    :doubled => "duplicate 50%\n"
+    :restarted => "at {end / 2} restart 1\n"
+  })
+
+  done =
+    run(scenario.parse((rows + changes).join("")), Plan { ..usual, duration: end, interval: gap })
+  expect done.sent() == 0 and done.changes_after_end == lines.count(line => line == :routed_at_end)
+  expect done.network.loses_all(0, 1) == lines.has(:lossy)
+}
