@@ -32,7 +32,8 @@
 - A node's neighbors are chosen at random from the seed, among the nodes that it has a route to at
   some time: by a delay in the table, or by a `route` change that gives one before the end of the
   run. They're pinged for the whole run, even before a route is added or after it's cut. Losses play
-  no part in the choice. A node with no routes sends no pings.
+  no part in the choice. A node with no routes sends no pings, and if no node has any, the report
+  comes at once, whatever the duration and interval.
 - A node pings its neighbors in turn, and the nodes' turns are spread over the interval.
 - A reply that arrives exactly at the timeout counts. A move of exactly the threshold isn't
   published, and nor is one within a nanosecond of it, which allows for rounding. The `updates`

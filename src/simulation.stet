@@ -61,8 +61,11 @@ pub fn run(scenario: Scenario, plan: Plan) -> Simulation {
     changes_after_end: scenario.changes.size - changes.size,
   }
 
+  // If any node has a neighbor, every whole round has a ping. If none has, they'd all be empty.
+  is_idle = neighbors.all(choices => choices.is_empty())
+  rounds = if is_idle { 0 } else { plan.duration.micros().ceil_div(plan.interval.micros()) }
   turns = List.filled_by(count, id => turn_within(plan.interval, id, count))
-  for round in 0..plan.duration.micros().ceil_div(plan.interval.micros()) {
+  for round in 0..rounds {
     invariant every restart in simulation.upcoming_restarts {
       has_restart(scenario, plan.duration, restart.id)
     }

@@ -32,6 +32,11 @@ awk 'BEGIN {
 "$PROGRAM" pairs --duration 10s > out
 expect_line '1,002 nodes never moved past the threshold. Try a lower --threshold.'
 
+# The same nodes with no routes at all, for the longest run at the shortest interval.
+sed 's/0\.4/-/' pairs > dashes
+timeout 60 "$PROGRAM" dashes --duration 1000y --interval 1us --probe 1 > out
+expect_line '1,002 nodes sent 0 pings in 8760000h0m0s.'
+
 # 1,002 nodes that are 10ms apart, until every message is lost, or all but those on one route. The
 # timeouts that each node waits out add up to 3 million years.
 awk 'BEGIN {
