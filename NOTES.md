@@ -49,8 +49,8 @@
   published position or height within the threshold of 0 stays as it was.
 - A node that restarts after its first ping is lost, until it counts a reply from a node that isn't,
   or 100 from nodes that are. If just one end of a ping is lost, and the working prediction is over
-  twice the measurement, the reply counts but is no ordinary pull. If the lost node sent the ping, it
-  jumps to fit the measurement. If the other did, it keeps its coordinates and its confidence.
+  twice the measurement, the reply counts but is no ordinary pull. If the lost node sent the ping,
+  it jumps to fit the measurement. If the other did, it keeps its coordinates and its confidence.
 - A restart takes no time, and comes before whatever the node sends or receives at the same time.
   The node keeps its number, its neighbors and its turns, and a mirror is still a mirror. The counts
   of pings, replies and updates, and which pairs were `pinged`, cover the whole run.
@@ -83,8 +83,8 @@
   shares of the pairs don't exceed.
 - The worst predictions are listed by error, and then by node number.
 - Triples are listed by how much the detour saves, and then by node number.
-- `--duration`, `--interval` and `--timeout` can be up to 1,000 years, so that the clock can't run out.
-  Probing works with any of those timeouts, however many mirrors fail to answer.
+- `--duration`, `--interval` and `--timeout` can be up to 1,000 years, so that the clock can't run
+  out. Probing works with any of those timeouts, however many mirrors fail to answer.
 - Probing starts after the run's last messages have arrived. A probe is a ping over the network as
   it is at the end. It's timed to its first reply, which counts up to exactly the timeout. If only a
   duplicate gets an answer through, the probe can measure more than the route's delay.

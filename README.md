@@ -88,7 +88,8 @@ recommendations, and is left out of the errors. It keeps its neighbors and its t
 report's counts still cover the whole run. A node can restart any number of times.
 
 In a long run the whole map drifts from the origin, which changes no prediction. A node that has
-restarted doesn't drag the others back there. It jumps to them at its first reply from one of them.
+restarted doesn't drag the others back there. If they're far off, it jumps to them at its first
+reply from one of them. Nodes that restart and then hear only from each other start a new map.
 
 Nodes are numbered from 0, in the order of their rows. The table has to be symmetric, and a delay
 can be up to a day. The search for triples takes most of the time on a large table: 500 nodes take
@@ -157,7 +158,8 @@ also rely on these steps, which are only tested:
 - That a restart at 0s changes nothing in the report, and that restarts disturb the other nodes
   little, however far the map has drifted.
 - All that's printed. The table of coordinates is compared with a model of the threshold rule, and
-  the recommendations with that table.
+  the recommendations with that table, and with a model that has missing, cut and lossy routes.
+- That a run with no routes ends at once.
 
 ## What's checked at run time
 That a height is never negative, that a confidence is from 0 to 0.99, and that a prediction isn't
