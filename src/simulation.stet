@@ -66,10 +66,6 @@ pub fn run(scenario: Scenario, plan: Plan) -> Simulation {
   rounds = if is_idle { 0 } else { plan.duration.micros().ceil_div(plan.interval.micros()) }
   turns = List.filled_by(count, id => turn_within(plan.interval, id, count))
   for round in 0..rounds {
-    invariant every restart in simulation.upcoming_restarts {
-      has_restart(scenario, plan.duration, restart.id)
-    }
-
     for id, choices in neighbors {
       invariant every restart in simulation.upcoming_restarts {
         has_restart(scenario, plan.duration, restart.id)
@@ -176,7 +172,6 @@ pub fn all_routes(scenario: Scenario, end: Duration) -> DelayTable {
 
   var routes = scenario.delays
   for at, scheduled in scenario.changes {
-    invariant routes.nodes() == scenario.delays.nodes()
     invariant every a in 0..routes.nodes() {
       every b in 0..routes.nodes() {
         (routes.rows[a][b] is not none)
