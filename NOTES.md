@@ -1,9 +1,4 @@
 # Notes
-## Open questions
-- How long should nodes that restarted together look for the old map? They give up after 100 replies
-  from each other, since it may be gone. If they were only cut off from it, and it has drifted, they
-  then disturb it on their return, as any node does after days of 100% loss.
-
 ## Rules that must always hold
 1. A reply counts at most once, and only against the ping or probe that caused it. Any other
    reply changes nothing. That holds across restarts too.
@@ -26,7 +21,9 @@
 10. Apart from its two sections, `--probe` changes nothing in the report.
 11. A node that has counted no reply since it last restarted is never recommended or chosen.
 12. Restarts play no part in the report of a scenario that has none, or has them only at 0s.
-13. A restart disturbs the other nodes about as little after a week as after half an hour.
+13. A restart disturbs the other nodes about as little after a week as after half an hour. The
+    exception is nodes that restart together, count 100 replies from each other alone, and then
+    rejoin a map that has drifted. They can spoil most picks.
 
 ## Other rules
 - A node's neighbors are chosen at random from the seed, among the nodes that it has a route to at
