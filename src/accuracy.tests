@@ -4,6 +4,7 @@ import ./mirrors { nodes_that_measured }
 import ./probing { Millis, World }
 import ./scenario
 import ./simulation
+import ./tables
 
 test "pairs are compared if they have a route and a prediction, and the worst is first" {
   nodes = nodes_that_measured([0ms, 80ms, 160ms, none, 240ms])
@@ -81,7 +82,7 @@ test "the mean is rounded down, and covers the nearest picks but not the failed 
 
 test "a mirror is in reach at any loss under 100%" {
   (loss, judged) = each(("99.99999999999999%", 1), ("100%", 0))
-  given = scenario.parse("node a 0 1\nnode b 1 0\nmirrors b\nloss {loss}")
+  given = scenario.parse(tables.pair(1) + "mirrors b\nloss {loss}")
   network = simulation.run(given, simulation.usual).network
   expect judge([1, none], given.mirrors, network, 1ms).nearest == judged
 }

@@ -2,10 +2,9 @@
 import server/scenarios { CommandResult, run_command, start_command }
 import ./accuracy
 import ./probing { Millis, World }
-import ./simulation { grid, usual }
+import ./simulation { usual }
 import ./space
-
-const triangle = "node a 0 10 50\nnode b 10 0 20.5\nnode c 50 20.5 0\n"
+import ./tables { Access, access_table, cities, grid, pair, table_text, triangle }
 
 fn with_tool(scene: fn()) {
   scenarios.run(main, autostart: false, files: [("triangle", triangle)], scene)
@@ -253,19 +252,17 @@ test "each column of the errors has its own statistic" with scenarios {
   })
 }
 
-const pair = "node a 0 32\nnode b 32 0\n"
-
 test "the table of coordinates shows a move only once it's past the threshold" with scenarios {
   with_tool(() => {
     // The one reply moves a by 2ms, and raises it by as much.
-    expect run_command("- --duration 1ms --threshold 2.001ms", input: pair).stdout.contains("""
+    expect run_command("- --duration 1ms --threshold 2.001ms", input: pair(32)).stdout.contains("""
       Published coordinates
       #  node  x ms  y ms  z ms  height ms  confidence  replies  updates
       0  a      0.0   0.0   0.0        0.0        0.00        1        0
       1  b      0.0   0.0   0.0        0.0        0.00        0        0
 
       """)
-    expect run_command("- --duration 1ms --threshold 1.999ms", input: pair).stdout.contains("""
+    expect run_command("- --duration 1ms --threshold 1.999ms", input: pair(32)).stdout.contains("""
       Published coordinates
       #  node  x ms  y ms  z ms  height ms  confidence  replies  updates
       0  a     -0.7  -0.4   1.8        2.0        0.00        1        1
@@ -277,7 +274,7 @@ test "the table of coordinates shows a move only once it's past the threshold" w
 
 test "a move of exactly the default threshold isn't published" with scenarios {
   with_tool(() => {
-    printed = run_command("- --duration 1ms --seed {each(3, 30)}", input: pair).stdout
+    printed = run_command("- --duration 1ms --seed {each(3, 30)}", input: pair(32)).stdout
     expect rows_under("Published coordinates", printed)[0]
       == ["0", "a", "0.0", "0.0", "0.0", "0.0", "0.00", "1", "0"]
   })
@@ -337,10 +334,10 @@ test "a reply counts up to --timeout, whether that's short or long" with scenari
     each(("--timeout 1ms", 1), ("--timeout 40ms", 40), ("", 5000), ("--timeout 2h", 7_200_000))
   with_tool(() => {
     command = "- --duration 3s {option}"
-    in_time = run_command(command, input: pair + "route a b {milliseconds}").stdout
+    in_time = run_command(command, input: pair(32) + "route a b {milliseconds}").stdout
     expect in_time.contains("Replies: 6 counted, 0 ignored")
 
-    late = run_command(command, input: pair + "route a b {milliseconds}.001").stdout
+    late = run_command(command, input: pair(32) + "route a b {milliseconds}.001").stdout
     expect late.contains("Replies: 0 counted, 6 ignored")
   })
 }
@@ -352,7 +349,7 @@ test "--duration and --interval set the number of pings" with scenarios {
     ("--duration 48h --interval 1h", "2 nodes sent 96 pings in 48h0m0s."),
   )
   with_tool(() => {
-    expect run_command("- {options}", input: pair).stdout.lines()[0] == line
+    expect run_command("- {options}", input: pair(32)).stdout.lines()[0] == line
   })
 }
 
@@ -402,8 +399,6 @@ test "the other options default to 16 neighbors, a threshold of 2ms and seed 1" 
   })
 }
 
-const world: [u8] = embed "../examples/world.txt"
-
 fn number(cell: Str) -> F64 { cell.to_float() else panic("{cell} is a number") }
 
 // Works out a prediction as a reader would, from two rows of the table of coordinates.
@@ -413,10 +408,10 @@ fn predicted_by(a: [Text], b: [Text]) -> F64 {
 }
 
 test "the printed recommendations follow from the printed coordinates" with scenarios {
-  given = scenario.parse(world.utf8_lossy())
+  given = scenario.parse(cities())
   threshold = each("0s", "20ms")
   with_tool(() => {
-    printed = run_command("- --duration 2m --top 6 --threshold {threshold}", input: world).stdout
+    printed = run_command("- --duration 2m --top 6 --threshold {threshold}", input: cities()).stdout
     coordinates = rows_under("Published coordinates", printed)
     var lists = List<List<(Int, F64)>>()  // Each client's mirrors, and their predictions.
     for row in rows_under("Recommended mirrors", printed) {
@@ -447,7 +442,7 @@ test "the printed recommendations follow from the printed coordinates" with scen
 
 test "the example ends as README.md says" with scenarios {
   with_tool(() => {
-    expect run_command("-", input: world).stdout.ends_with("""
+    expect run_command("-", input: cities()).stdout.ends_with("""
       Triples that no geometry could fit: 2
       from   to     via        direct ms  detour ms
       seoul  tokyo  singapore    190.000    146.000
@@ -458,7 +453,7 @@ test "the example ends as README.md says" with scenarios {
 }
 
 test "probing the example goes as README.md says" with scenarios {
-  printed = report_of(world.utf8_lossy(), "--probe 3")
+  printed = report_of(cities(), "--probe 3")
   expect printed.contains("""
     Chosen mirrors
     node       mirror     measured ms  probes
@@ -490,12 +485,8 @@ fn report_of(input: Str, options: Str) -> Text {
 }
 
 test "195 clients whose only routes are to 5 mirrors all get recommendations" with scenarios {
-  var input = "mirrors n0 n1 n2 n3 n4\n"
-  for a in 0..200 {
-    cells = List.filled_by(200, b => if (a < 5) == (b < 5) { "-" } else { "{20 + (a + b) % 50}" })
-    input += "node n{a} {cells.join(" ")}\n"
-  }
-
+  table = table_text(200, (a, b) => if (a < 5) == (b < 5) { none } else { F64(20 + (a + b) % 50) })
+  input = "mirrors n0 n1 n2 n3 n4\n" + table
   printed = report_of(input, "--duration 20s")
   rows = rows_under("Recommended mirrors", printed)
   for mirror in 0..5 { expect rows[mirror] == ["n{mirror}", "(none)"] }
@@ -779,33 +770,12 @@ test "one node that never moved is reported after the changes that weren't made"
     """
 }
 
-// Each node has its own access delay, in steps of 0.2ms, or else no routes.
-type Access = [u8?; 5]
-
-fn table_with(access: Access) -> Text {
-  var text = ""
-  for a, own in access {
-    text += "node n{a}"
-    for b, other in access {
-      text += if a != b and own is some(up) and other is some(down) {
-        " {F64(Int(up) + down) / 5.0}"
-      } else {
-        " -"
-      }
-    }
-
-    text += "\n"
-  }
-
-  text
-}
-
 test "the summary counts the nodes whose rows show a reply but no update" (
   access: Access,
   threshold: u8,
   seed: Int,
 ) {
-  given = scenario.parse(table_with(access))
+  given = scenario.parse(access_table(access))
   settings = node.Settings { timeout: 5s, threshold: Int(threshold) * 50us }
   plan = Plan { ..usual, duration: 3s, seed, settings }
   run = simulation.run(given, plan)
@@ -910,7 +880,7 @@ test "a bad --probe is refused as a bad --errors is" with scenarios {
 }
 
 test "each node has a row for its chosen mirror, and the probes are totaled" with scenarios {
-  expect report_of(pair + "mirrors a", "--duration 10s --probe 1").contains("""
+  expect report_of(pair(32) + "mirrors a", "--duration 10s --probe 1").contains("""
 
     Chosen mirrors
     node  mirror  measured ms  probes
@@ -924,7 +894,7 @@ test "each node has a row for its chosen mirror, and the probes are totaled" wit
 }
 
 test "--probe changes nothing else in the report" with scenarios {
-  input = world.utf8_lossy() + each("", "loss 30%\nduplicate 50%", "at 15s loss 100%")
+  input = cities() + each("", "loss 30%\nduplicate 50%", "at 15s loss 100%")
   options = "--duration 20s --neighbors 3 {each("", "--timeout 100ms --top 1 --seed 2")}"
   sections = report_of(input, "{options} --probe {each(1, 3, 100)}").split_text("\n\n").list()
   expect sections[3].starts_with("Chosen mirrors\n")
@@ -1565,7 +1535,7 @@ test "whichever nodes have just restarted, they're in no pick and no prediction"
   restarted: [Bool; 5],
   seed: Int,
 ) {
-  var input = table_with([10, 20, 30, 40, 50]), awake = List<Text>()
+  var input = access_table([10, 20, 30, 40, 50]), awake = List<Text>()
   for id, has_restarted in restarted {
     if has_restarted { input += "at 4.99s restart n{id}\n" } else { awake.push("n{id}") }
   }
@@ -1589,7 +1559,7 @@ test "whichever nodes have just restarted, they're in no pick and no prediction"
 }
 
 test "restarts at 0s leave the report alone, even with losses and probes" with scenarios {
-  input = world.utf8_lossy()
+  input = cities()
   restarts = scenario.parse(input).names.map(name => "restart {name}\n").join("")
   options = "--duration 20s --probe 2"
   expect report_of(restarts + input, options) == report_of(input, options)
@@ -1731,14 +1701,14 @@ test "a route that's cut or added keeps its mirror listed, but not one added too
 }
 
 // Each node's rows under "Recommended mirrors": a mirror's number, and its `actual ms`. The nodes
-// have to be named by their numbers.
+// have to be named n0, n1 and so on.
 fn listed_in(printed: Str) -> List<List<(Int, Text)>> {
   var lists = List<List<(Int, Text)>>()
   for row in rows_under("Recommended mirrors", printed) {
     starts_list = not row[1].contains(".")  // In a later row, that's the prediction.
     if starts_list { lists.push([]) }
     cells = if starts_list { row[1..] } else { row[..] }
-    if cells[0].to_int() is some(mirror) {
+    if cells[0].trim_prefix("n").to_int() is some(mirror) {
       lists[lists.size - 1].push((mirror, cells[2..].join(" ")))
     }
   }

@@ -1,5 +1,6 @@
 import ./delays { full_mesh }
-import ./simulation { grid, usual }
+import ./simulation { usual }
+import ./tables { even_table, grid, route_number, table_text }
 
 fn plan_with(timeout: Duration, seed: Int = 1) -> Plan {
   Plan { ..usual, duration: 10s, seed, settings: node.Settings { timeout, threshold: 0s } }
@@ -12,12 +13,7 @@ fn probe(text: Str, plan: Plan, wanted: Size) -> List<Prober> {
 
 // 30 nodes that are all 10ms apart, and all have predictions, when `changes` are made at the end.
 fn crowd_with(changes: [Str]) -> Text {
-  rows = List.filled_by(30, a => {
-    cells = List.filled_by(30, b => if a == b { "0" } else { "10" })
-    "node n{a} {cells.join(" ")}\n"
-  })
-
-  rows.join("") + changes.map(change => "at 9999999us {change}\n").join("")
+  even_table(30, 10.0) + changes.map(change => "at 9999999us {change}\n").join("")
 }
 
 const longest = 1000 * 365 * 24h
@@ -74,29 +70,23 @@ type Late = unchanged | rerouted(Millis) | cut | lossy | rerouted_too_late(Milli
 pub data Route { delay: Millis?, late: Late }
 pub data World { routes: [Route; 10], is_client: [Bool; 4], is_doubled: Bool, timeout: Millis }
 
-fn World.route(self, a: NodeId, b: NodeId) -> Route {
-  @routes[max(a, b) * (max(a, b) - 1) / 2 + min(a, b)]
-}
+fn World.route(self, a: NodeId, b: NodeId) -> Route { @routes[route_number(a, b)] }
 
 pub fn World.is_mirror(self, id: NodeId) -> Bool { id == 4 or not @is_client[id] }
 pub fn World.plan(self) -> Plan { plan_with((Int(@timeout) + 1) * 1ms) }
 
 pub fn World.text(self) -> Text {
-  var text = if @is_doubled { "duplicate 100%\n" } else { "" }
+  var text = table_text(5, (a, b) => F64(try @route(a, b).delay))
+  if @is_doubled { text += "duplicate 100%\n" }
   for a in 0..5 {
-    cells = List.filled_by(5, b => {
-      if a != b and @route(a, b).delay is some(delay) { "{delay}" } else { "-" }
-    })
-
-    text += "node {a} {cells.join(" ")}\n"
-    if @is_mirror(a) { text += "mirrors {a}\n" }
+    if @is_mirror(a) { text += "mirrors n{a}\n" }
     for b in 0..a {
       text += match @route(a, b).late {
         :unchanged => ""
-        :rerouted(delay) => "at 9s route {a} {b} {delay}\n"
-        :cut => "at 9s route {a} {b} -\n"
-        :lossy => "at 9s loss 100% {a} {b}\n"
-        :rerouted_too_late(delay) => "at 10s route {a} {b} {delay}\n"
+        :rerouted(delay) => "at 9s route n{a} n{b} {delay}\n"
+        :cut => "at 9s route n{a} n{b} -\n"
+        :lossy => "at 9s loss 100% n{a} n{b}\n"
+        :rerouted_too_late(delay) => "at 10s route n{a} n{b} {delay}\n"
       }
     }
   }

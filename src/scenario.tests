@@ -1,4 +1,5 @@
 import ./delays { table_of }
+import ./tables { pair }
 
 fn mistake_in(text: Str) -> Text {
   _ = parse(text) catch mistake { return "{mistake.line else 0}: {mistake.message}" }
@@ -48,12 +49,9 @@ test mistake_in {
   "node a x"                 => "1: x isn't a delay: expected milliseconds from 0 up to a day, or -"
 }
 
-const two_nodes = "node a 0 1\nnode b 1 0\n"
-
 test "changes are read, even above the table" {
-  scenario = parse(
-    "loss 2.5%\n{two_nodes}at 1m30s route b a 80\nat 2h route a b -\nat 1s duplicate 100% a b"
-  )
+  scenario =
+    parse("loss 2.5%\n{pair(1)}at 1m30s route b a 80\nat 2h route a b -\nat 1s duplicate 100% a b")
   expect scenario.changes == [
     ScheduledChange { at: 0s, change: :loss(:all, 2.5) },
     ScheduledChange { at: 90s, change: :route(1, 0, 80ms) },
@@ -63,18 +61,18 @@ test "changes are read, even above the table" {
 }
 
 test "a restart is read, with or without a time" {
-  expect parse("at 10m restart b\n{two_nodes}restart a").changes == [
+  expect parse("at 10m restart b\n{pair(1)}restart a").changes == [
     ScheduledChange { at: 10m, change: :restart(1) },
     ScheduledChange { at: 0s, change: :restart(0) },
   ]
 }
 
 test "every node is a mirror, unless some are named" {
-  expect parse(two_nodes).mirrors == Set.of([0, 1])
-  expect parse(two_nodes + "mirrors b b").mirrors == Set.of([1])
-  expect parse(two_nodes + "mirrors b\nmirrors a").mirrors == Set.of([0, 1])
-  expect mistake_in(two_nodes + "mirrors") == "3: expected the names of the mirrors"
-  expect mistake_in(two_nodes + "mirrors a c") == "3: there's no node named c"
+  expect parse(pair(1)).mirrors == Set.of([0, 1])
+  expect parse(pair(1) + "mirrors b b").mirrors == Set.of([1])
+  expect parse(pair(1) + "mirrors b\nmirrors a").mirrors == Set.of([0, 1])
+  expect mistake_in(pair(1) + "mirrors") == "3: expected the names of the mirrors"
+  expect mistake_in(pair(1) + "mirrors a c") == "3: there's no node named c"
 }
 
 test "a wrong change is refused" {
@@ -97,7 +95,7 @@ test "a wrong change is refused" {
     ("at 1s node c 0", unknown),
     ("hello", unknown),
   )
-  expect mistake_in(two_nodes + line) == "3: {message}"
+  expect mistake_in(pair(1) + line) == "3: {message}"
 }
 
 // Lines that start with each known word, or with none. Some are right, and some are mistakes.

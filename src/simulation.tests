@@ -2,6 +2,7 @@ import vectors { vec3 }
 import ./mirrors
 import ./network { Message }
 import ./space
+import ./tables { cities, even_table, grid, pair, route_number, table_text }
 
 pub const usual = Plan {
   duration: 10m,
@@ -11,8 +12,6 @@ pub const usual = Plan {
   settings: node.Settings { timeout: 5s, threshold: 0s },
 }
 
-const pair = "node a 0 40\nnode b 40 0\n"
-
 fn Simulation.sent(self) -> Int { @nodes.sum(each_node => each_node.pings_sent) }
 fn Simulation.counted(self) -> Int { @nodes.sum(each_node => each_node.replies_counted) }
 
@@ -21,37 +20,14 @@ fn Simulation.error(self, a: NodeId, b: NodeId) -> Duration {
   (space.predicted_delay(@nodes[a].published, @nodes[b].published) - actual).abs()
 }
 
-// Writes a scenario's table, given the milliseconds between each two nodes.
-fn table_by(count: Size, delay: fn(NodeId, NodeId) -> F64) -> Text {
-  var text = ""
-  for a in 0..count {
-    text += "node n{a}"
-    for b in 0..count {
-      text += if a == b { " 0" } else { " {delay(a, b)}" }
-    }
-
-    text += "\n"
-  }
-
-  text
-}
-
-// A table that fits exactly: 30 nodes on a grid of 20ms squares, with access delays of up to 12ms.
-pub fn grid() -> Text {
-  table_by(30, (a, b) => {
-    across = 20.0 * F64(a % 6 - b % 6).hypot(F64(a / 6 - b / 6))
-    across + F64(a % 5 * 3 + b % 5 * 3)
-  })
-}
-
 test "on a perfect network, every ping is answered" {
-  done = run(scenario.parse(pair), usual)
+  done = run(scenario.parse(pair(40)), usual)
   expect done.sent() == 1200 and done.counted() == 1200 and done.replies_ignored == 0
   expect done.error(0, 1) == 0s
 }
 
 test "pings stop at the end, but their replies still arrive" {
-  done = run(scenario.parse(pair), Plan { ..usual, duration: 1001ms })
+  done = run(scenario.parse(pair(40)), Plan { ..usual, duration: 1001ms })
   expect done.sent() == 3 and done.counted() == 3
 }
 
@@ -62,32 +38,33 @@ test "the nodes ping at an even rate, however the interval divides among them" (
 ) {
   (count, period, end) = (Int(nodes) + 2, Int(interval) + 1, Int(duration) + 1)
   unit = each(1us, 1000 * 24h)  // The second is near the limit on --interval.
-  given = scenario.parse(table_by(count, (_, _) => 1.0))
+  given = scenario.parse(even_table(count, 1.0))
   done = run(given, Plan { ..usual, interval: period * unit, duration: end * unit })
   expect done.sent() == (count * end).ceil_div(period)
 }
 
 test "when every message is doubled, one of each four replies counts" {
-  done = run(scenario.parse(pair + "duplicate 100%"), Plan { ..usual, interval: 7ms, duration: 7s })
+  done =
+    run(scenario.parse(pair(40) + "duplicate 100%"), Plan { ..usual, interval: 7ms, duration: 7s })
   expect done.sent() == 2000 and done.counted() == 2000 and done.replies_ignored == 6000
   expect done.error(0, 1) == 0s
 }
 
 test "nobody moves if every reply is lost or late" {
   (change, ignored) = each(("loss 100%", 0), ("route a b -", 0), ("route a b 5000.001", 1200))
-  done = run(scenario.parse(pair + change), usual)
+  done = run(scenario.parse(pair(40) + change), usual)
   expect done.counted() == 0 and done.replies_ignored == ignored
   expect done.nodes.all(each_node => each_node.working.coordinate == space.origin)
 }
 
 test "nodes follow a route change, and one after the end isn't made" {
-  done = run(scenario.parse(pair + "at 5m route a b 150\nat 10m route a b 1"), usual)
+  done = run(scenario.parse(pair(40) + "at 5m route a b 150\nat 10m route a b 1"), usual)
   expect done.delays().between(0, 1) == 150ms and done.changes_after_end == 1
   expect done.error(0, 1) == 0s
 }
 
 test "a change after the last message is still made" {
-  done = run(scenario.parse(pair + "at 9m59.9s route a b 150"), usual)
+  done = run(scenario.parse(pair(40) + "at 9m59.9s route a b 150"), usual)
   expect done.delays().between(0, 1) == 150ms
 }
 
@@ -101,20 +78,20 @@ test "a restart comes before what its node sends or receives at the same time" {
     ("99.999ms", 1, 0),
     ("100ms", 1, 1),
   )
-  done = run(scenario.parse(pair + "at {time} restart a"), Plan { ..usual, duration: 100ms })
+  done = run(scenario.parse(pair(40) + "at {time} restart a"), Plan { ..usual, duration: 100ms })
   expect done.counted() == counted and done.replies_ignored == 1 - counted
   expect done.nodes[0].replies_since_start == since_start
 }
 
 test "a restart at or after the end isn't made, even while a reply is on its way" {
-  given = scenario.parse(pair + "at {each("10ms", "30ms", "40ms")} restart a")
+  given = scenario.parse(pair(40) + "at {each("10ms", "30ms", "40ms")} restart a")
   done = run(given, Plan { ..usual, duration: 10ms })
   expect done.nodes[0].replies_since_start == 1 and done.changes_after_end == 1
 }
 
 test "nodes learn their places again after a restart" {
   lines = each("at 5m restart a", "at 5m restart a\nat 5m restart b")
-  done = run(scenario.parse(pair + lines), usual)
+  done = run(scenario.parse(pair(40) + lines), usual)
   expect done.sent() == 1200 and done.counted() == 1200 and done.nodes[0].replies_since_start == 300
   expect done.error(0, 1) == 0s
 }
@@ -156,7 +133,7 @@ test "nodes predict their delays to those that they never met, despite losses" {
 test "a few nodes learn a table that fits to within 5ms, from each of 40 seeds" {
   corners: List<Int> = each([0, 1, 3, 2], [0, 1, 2, 4], [0, 1, 2, 3, 4], [0, 1, 2, 3, 4, 5, 6, 7])
   points = corners.map(bits => vec3(F64(bits % 2), F64(bits / 2 % 2), F64(bits / 4)).scale(100.0))
-  given = scenario.parse(table_by(points.size, (a, b) => space.distance(points[a], points[b])))
+  given = scenario.parse(table_text(points.size, (a, b) => space.distance(points[a], points[b])))
   for seed in 1..=40 {
     done = run(given, Plan { ..usual, duration: 30m, seed })
     for a in 0..points.size {
@@ -168,7 +145,7 @@ test "a few nodes learn a table that fits to within 5ms, from each of 40 seeds" 
 // A spring acts along the line between its ends, so nodes that start out in a plane stay in it.
 test "four nodes spread out in all three dimensions" (delay: u8, neighbors: Four, seed: Int) {
   side = F64(delay) + 1.0
-  given = scenario.parse(table_by(4, (_, _) => side))
+  given = scenario.parse(even_table(4, side))
   done = run(given, Plan { ..usual, duration: 3s, neighbors: Int(neighbors) + 1, seed })
   [a, b, c, d] = done.nodes.map(each_node => each_node.published.position) else panic("4 nodes")
 
@@ -176,10 +153,8 @@ test "four nodes spread out in all three dimensions" (delay: u8, neighbors: Four
   expect (b - a).cross(c - a).dot(d - a).abs() / side.powi(3) > 1e-14
 }
 
-const world: [u8] = embed "../examples/world.txt"
-
 test "in the example, at least 20 of the 24 cities are sent to their nearest mirror" {
-  given = scenario.parse(world.utf8_lossy())
+  given = scenario.parse(cities())
   done = run(given, Plan { ..usual, duration: 30m, seed: each(1..6) })
   var right = 0
   for client in 0..24 {
@@ -195,7 +170,7 @@ test "in the example, at least 20 of the 24 cities are sent to their nearest mir
 
 test "each node has as many different neighbors as were asked for, and anyone may be chosen" {
   (count, neighbors) = (each(1, 2, 5, 60), each(1, 3, 20, 100))
-  given = scenario.parse(table_by(count, (_, _) => 1.0))
+  given = scenario.parse(even_table(count, 1.0))
   var chosen = Set<NodeId>()
   for seed in 1..=20 {
     for id, choices in choose_neighbors(given, Plan { ..usual, neighbors, seed }) {
@@ -210,7 +185,7 @@ test "each node has as many different neighbors as were asked for, and anyone ma
 
 test "with a full table, a seed always chooses the same neighbors, in the same order" {
   changes = each("", "route n0 n3 -\nat 1s route n1 n0 9\nloss 100% n2 n4")
-  given = scenario.parse(table_by(5, (_, _) => 1.0) + changes)
+  given = scenario.parse(even_table(5, 1.0) + changes)
   expect choose_neighbors(given, Plan { ..usual, neighbors: 2, seed: 7 })
     == [[3, 2], [4, 0], [4, 0], [0, 1], [1, 0]]
   expect choose_neighbors(given, Plan { ..usual, seed: 7 })
@@ -218,7 +193,7 @@ test "with a full table, a seed always chooses the same neighbors, in the same o
 }
 
 test "the seed chooses the losses, which don't affect who the neighbors are" {
-  lossy = scenario.parse(pair + "loss 50%")
+  lossy = scenario.parse(pair(40) + "loss 50%")
   counts = [1, 2, 3, -1, -2].map(seed => run(lossy, Plan { ..usual, seed }).counted())
   expect Set.of(counts).size > 2
 
@@ -239,24 +214,17 @@ data Flight { arrives: Int, message: Message }
 // The routes that are in the table, which each have a round trip of 4ms. The rest are dashes.
 type Links = [Bool; 6]
 
-fn is_linked(links: Links, a: NodeId, b: NodeId) -> Bool {
-  a != b and links[max(a, b) * (max(a, b) - 1) / 2 + min(a, b)]
-}
+fn is_linked(links: Links, a: NodeId, b: NodeId) -> Bool { a != b and links[route_number(a, b)] }
 
 fn Reroute.joins(self, a: NodeId, b: NodeId) -> Bool {
   (@a == a and @b == b) or (@a == b and @b == a)
 }
 
 fn four_nodes(links: Links, reroutes: [Reroute]) -> Text {
-  var text = ""
-  for a in 0..4 {
-    cells = List.filled_by(4, b => if is_linked(links, a, b) { " 4" } else { " -" })
-    text += "node {a}{cells.join("")}\n"
-  }
-
+  var text = table_text(4, (a, b) => if is_linked(links, a, b) { 4.0 } else { none })
   for change in reroutes {
     delay = if change.half_trip is some(half) { "{half * 2}" } else { "-" }
-    text += "at {change.at}ms route {change.a} {change.b} {delay}\n"
+    text += "at {change.at}ms route n{change.a} n{change.b} {delay}\n"
   }
 
   text
@@ -330,7 +298,7 @@ test "a run agrees with a model that steps through each millisecond" (
   reroutes = changes.filter(change => change.a != change.b)
   links = each([true; 6], drawn_links)
   reboots = if each(false, true) { drawn_reboots } else { List<Reboot>() }
-  lines = reboots.map(reboot => "at {reboot.at}ms restart {reboot.id}\n")
+  lines = reboots.map(reboot => "at {reboot.at}ms restart n{reboot.id}\n")
   given = scenario.parse(four_nodes(links, reroutes) + lines.join(""))
   end = Int(duration) + 1
   plan = Plan {
@@ -401,19 +369,18 @@ test "with no routes, a run of any length ends at once, and still makes its chan
   duration: Period,
   interval: Period,
 ) {
-  count = Int(nodes) + 2
-  rows = List.filled_by(count, id => "node {id}{" -".repeat(count)}\n")
+  dashes = table_text(Int(nodes) + 2, (_, _) => none)
   (end, gap) = each((duration, interval), (max_period, interval), (duration, 1us))
   changes = lines.map(line => match line {
-    :cut => "route 0 1 -\n"
-    :routed_at_end => "at {end} route 0 1 5\n"
+    :cut => "route n0 n1 -\n"
+    :routed_at_end => "at {end} route n0 n1 5\n"
     :lossy => "loss 100%\n"
     :doubled => "duplicate 50%\n"
-    :restarted => "at {end / 2} restart 1\n"
+    :restarted => "at {end / 2} restart n1\n"
   })
 
   done =
-    run(scenario.parse((rows + changes).join("")), Plan { ..usual, duration: end, interval: gap })
+    run(scenario.parse(dashes + changes.join("")), Plan { ..usual, duration: end, interval: gap })
   expect done.sent() == 0 and done.changes_after_end == lines.count(line => line == :routed_at_end)
   expect done.network.loses_all(0, 1) == lines.has(:lossy)
 }
