@@ -1,10 +1,10 @@
 import random
 import ./delays { table_of }
 import ./mirrors { nodes_that_measured }
-import ./probing { Millis, World }
 import ./scenario
 import ./simulation
 import ./tables
+import ./worlds { World }
 
 test "pairs are compared if they have a route and a prediction, and the worst is first" {
   nodes = nodes_that_measured([0ms, 80ms, 160ms, none, 240ms])
@@ -87,11 +87,14 @@ test "a mirror is in reach at any loss under 100%" {
   expect judge([1, none], given.mirrors, network, 1ms).nearest == judged
 }
 
-test "picks are judged as the definitions say" (world: World, drawn: [Millis; 5]) {
+// A place among the other mirrors. One that's past the last stands for no pick.
+type Pick = u8 where it <= 4
+
+test "picks are judged as the definitions say" (world: World, drawn: [Pick; 5]) {
   var picks = List<NodeId?>(), extras = List<Int>(), failed = 0
   for client in 0..5 {
     others = List.filled_by(5, id => id).filter(id => id != client and world.is_mirror(id))
-    pick = others.get(drawn[client] % 5).map(id => Size(id))
+    pick = others.get(drawn[client]).map(id => Size(id))
     picks.push(pick)
 
     in_reach = others.filter_map(mirror => world.reach(client, mirror))

@@ -1,10 +1,10 @@
 // These tests run the real main on a simulated machine.
 import server/scenarios { CommandResult, run_command, start_command }
 import ./accuracy
-import ./probing { Millis, World }
 import ./simulation { usual }
 import ./space
 import ./tables { Access, access_table, cities, grid, pair, table_text, triangle }
+import ./worlds { MirrorCount, World }
 
 fn with_tool(scene: fn()) {
   scenarios.run(main, autostart: false, files: [("triangle", triangle)], scene)
@@ -1723,9 +1723,8 @@ fn World.report(self, options: Str) -> Text {
 
 test "a node is listed the best mirrors that it had a route to, and the first is judged" (
   drawn: World,
-  few: Millis,
+  top: MirrorCount,
 ) with scenarios {
-  top = Int(few) % 4 + 1
   given = scenario.parse(drawn.text())
   run = simulation.run(given, drawn.plan())
   expected = List.filled_by(5, client => {

@@ -1,6 +1,7 @@
 import ./delays { full_mesh }
 import ./simulation { usual }
-import ./tables { even_table, grid, route_number, table_text }
+import ./tables { even_table, grid }
+import ./worlds { MirrorCount, World }
 
 fn plan_with(timeout: Duration, seed: Int = 1) -> Plan {
   Plan { ..usual, duration: 10s, seed, settings: node.Settings { timeout, threshold: 0s } }
@@ -63,69 +64,12 @@ test "with every mirror probed on a perfect network, each node chooses its neare
   }
 }
 
-// A world of five nodes, with so few delays that they often tie, or equal the timeout. A route's
-// loss is all or nothing, so a model can tell what each probe will do.
-pub type Millis = u8 where it <= 7
-type Late = unchanged | rerouted(Millis) | cut | lossy | rerouted_too_late(Millis)
-pub data Route { delay: Millis?, late: Late }
-pub data World { routes: [Route; 10], is_client: [Bool; 4], is_doubled: Bool, timeout: Millis }
-
-fn World.route(self, a: NodeId, b: NodeId) -> Route { @routes[route_number(a, b)] }
-
-pub fn World.is_mirror(self, id: NodeId) -> Bool { id == 4 or not @is_client[id] }
-pub fn World.plan(self) -> Plan { plan_with((Int(@timeout) + 1) * 1ms) }
-
-pub fn World.text(self) -> Text {
-  var text = table_text(5, (a, b) => F64(try @route(a, b).delay))
-  if @is_doubled { text += "duplicate 100%\n" }
-  for a in 0..5 {
-    if @is_mirror(a) { text += "mirrors n{a}\n" }
-    for b in 0..a {
-      text += match @route(a, b).late {
-        :unchanged => ""
-        :rerouted(delay) => "at 9s route n{a} n{b} {delay}\n"
-        :cut => "at 9s route n{a} n{b} -\n"
-        :lossy => "at 9s loss 100% n{a} n{b}\n"
-        :rerouted_too_late(delay) => "at 10s route n{a} n{b} {delay}\n"
-      }
-    }
-  }
-
-  text
-}
-
-// Whether there was a route at any time in the run.
-pub fn World.had_route(self, a: NodeId, b: NodeId) -> Bool {
-  a != b and (@route(a, b).delay is not none or @route(a, b).late is :rerouted(_))
-}
-
-// What a recommendation's `actual ms` has to say of the route as it is at the end.
-pub fn World.actual(self, a: NodeId, b: NodeId) -> Text {
-  route = @route(a, b)
-  match (route.delay, route.late) {
-    (_, :rerouted(delay)) => "{delay}.000"
-    (none, _) | (_, :cut) => "no route"
-    (_, :lossy) => "all lost"
-    (some(delay), _) => "{delay}.000"
-  }
-}
-
-// The delay at the end, if a probe would be answered in time.
-pub fn World.reach(self, a: NodeId, b: NodeId) -> Duration? {
-  route = @route(a, b)
-  delay = match route.late {
-    :unchanged | :rerouted_too_late(_) => try route.delay
-    :rerouted(changed) => changed
-    :cut | :lossy => return none
-  }
-
-  if delay > @timeout + 1 { return none }
-  Int(delay) * 1ms
-}
-
-// The model is written from the ticket, and shares only the order of the mirrors with the code.
-test "probing agrees with a model that has no clock and no messages" (world: World, few: Millis) {
-  wanted = Int(few) % 4 + 1
+// The model is written from README.md's "Probing", and shares only the order of the mirrors with
+// the code.
+test "probing agrees with a model that has no clock and no messages" (
+  world: World,
+  wanted: MirrorCount,
+) {
   given = scenario.parse(world.text())
   done = simulation.run(given, world.plan())
   probers = run(given, world.plan(), done, wanted)
