@@ -6,8 +6,21 @@ import ./space
 import ./tables { Access, access_table, cities, grid, pair, table_text, triangle }
 import ./worlds { MirrorCount, World }
 
-fn with_tool(scene: fn()) {
-  scenarios.run(main, autostart: false, files: [("triangle", triangle)], scene)
+// Runs the command on a new machine, whose only file is `triangle`.
+pub fn run_tool(arguments: Str, input: [u8] = []) -> CommandResult {
+  var result: CommandResult? = none
+  scenarios.run(main, autostart: false, files: [("triangle", triangle)], () => {
+    result = run_command(arguments, input)
+  })
+
+  result else panic("the scene has run")
+}
+
+// Runs a scenario that has to succeed, and returns its report.
+pub fn report_of(input: Str, options: Str = "") -> Text {
+  result = run_tool("- {options}", input)
+  expect result.exit_code == 0 and result.stderr == ""
+  result.stdout
 }
 
 // Returns the words in each row of the table that has this heading, without the column names.
@@ -18,15 +31,13 @@ fn rows_under(heading: Str, printed: Str) -> List<List<Text>> {
 }
 
 test "impossible triples are listed" with scenarios {
-  with_tool(() => {
-    expect run_command("triangle").stdout.ends_with("""
-      Triples that no geometry could fit: 1
-      from  to  via  direct ms  detour ms
-      a     c   b       50.000     30.500
+  expect report_of(triangle).ends_with("""
+    Triples that no geometry could fit: 1
+    from  to  via  direct ms  detour ms
+    a     c   b       50.000     30.500
 
-      """)
-    expect run_command("- --triples 0", input: triangle).stdout.ends_with("could fit: 1\n")
-  })
+    """)
+  expect report_of(triangle, "--triples 0").ends_with("could fit: 1\n")
 }
 
 test "the triple that saves most is first, even by a microsecond" with scenarios {
@@ -36,45 +47,46 @@ test "the triple that saves most is first, even by a microsecond" with scenarios
     node c 50 10 0 10
     node d 10 50.001 10 0
     """
-  with_tool(() => {
-    expect run_command("- --duration 1s --triples 3", input: square).stdout.ends_with("""
-      Triples that no geometry could fit: 4
-      from  to  via  direct ms  detour ms
-      b     d   a       50.001     20.000
-      b     d   c       50.001     20.000
-      a     c   b       50.000     20.000
+  expect report_of(square, "--duration 1s --triples 3").ends_with("""
+    Triples that no geometry could fit: 4
+    from  to  via  direct ms  detour ms
+    b     d   a       50.001     20.000
+    b     d   c       50.001     20.000
+    a     c   b       50.000     20.000
 
-      """)
-  })
+    """)
 }
 
 test "a table that fits has no impossible triples, however fine its delays are" with scenarios {
   line = "node a 0 10.0004 20.0008\nnode b 10.0004 0 10.0004\nnode c 20.0008 10.0004 0"
   fitting = each(line, grid())
-  with_tool(() => {
-    expect run_command("- --duration 1s", input: fitting).stdout.ends_with("could fit: 0\n")
-  })
+  expect report_of(fitting, "--duration 1s").ends_with("could fit: 0\n")
 }
 
 test "a mistake in the scenario exits with 1, and a missing file with 2" with scenarios {
-  with_tool(() => {
-    expect run_command("-", input: "\nnode a 5") == CommandResult {
-      exit_code: 1,
-      stderr: "roundtrips: line 2: a node's delay to itself has to be 0 or -\n",
-    }
+  expect run_tool("-", "\nnode a 5") == CommandResult {
+    exit_code: 1,
+    stderr: "roundtrips: line 2: a node's delay to itself has to be 0 or -\n",
+  }
 
-    expect run_command("-", input: "")
-      == CommandResult { exit_code: 1, stderr: "roundtrips: there are no `node` lines\n" }
-    expect run_command("x")
-      == CommandResult { exit_code: 2, stderr: "roundtrips: \"x\": no such file or folder\n" }
-  })
+  expect run_tool("-", "")
+    == CommandResult { exit_code: 1, stderr: "roundtrips: there are no `node` lines\n" }
+  expect run_tool("x")
+    == CommandResult { exit_code: 2, stderr: "roundtrips: \"x\": no such file or folder\n" }
 }
 
-test "a scenario that isn't UTF-8 exits with 1, and a lost report with 3" with scenarios {
-  with_tool(() => {
-    expect run_command("-", input: concat(["node ", [0xff], " 0"]))
-      == CommandResult { exit_code: 1, stderr: "roundtrips: the scenario isn't UTF-8\n" }
+test "a scenario is read from a file as it is from standard input" with scenarios {
+  expect run_tool("triangle") == CommandResult { exit_code: 0, stdout: report_of(triangle) }
+}
 
+test "a scenario that isn't UTF-8 exits with 1" with scenarios {
+  expect run_tool("-", concat(["node ", [0xff], " 0"]))
+    == CommandResult { exit_code: 1, stderr: "roundtrips: the scenario isn't UTF-8\n" }
+}
+
+// This one can't use `run_tool`, since it closes the output while the command is running.
+test "a report that can't be written exits with 3" with scenarios {
+  scenarios.run(main, autostart: false, () => {
     tool = start_command("- --duration 1s")
     tool.close_output()
     tool.type_text(triangle)
@@ -85,39 +97,33 @@ test "a scenario that isn't UTF-8 exits with 1, and a lost report with 3" with s
 }
 
 test "triples are found in the table as it is at the end" with scenarios {
-  with_tool(() => {
-    mended = triangle + "at 1m route a c 25"
-    expect run_command("- --duration 2m", input: mended).stdout.ends_with("could fit: 0\n")
+  mended = triangle + "at 1m route a c 25"
+  expect report_of(mended, "--duration 2m").ends_with("could fit: 0\n")
 
-    early = run_command("- --duration 1m", input: mended).stdout
-    expect early.contains("could fit: 1\n")
-    expect early.starts_with("""
-      3 nodes sent 180 pings in 1m0s.
-      Replies: 180 counted, 0 ignored as repeated or late.
-      The run ended before 1 change in the scenario.
-      """)
-  })
+  early = report_of(mended, "--duration 1m")
+  expect early.contains("could fit: 1\n")
+  expect early.starts_with("""
+    3 nodes sent 180 pings in 1m0s.
+    Replies: 180 counted, 0 ignored as repeated or late.
+    The run ended before 1 change in the scenario.
+    """)
 }
 
 test "the seed decides the report" with scenarios {
-  with_tool(() => {
-    lossy = triangle + "loss 30%\nduplicate 30%"
-    first = run_command("- --duration 1m --seed 7", input: lossy)
-    expect first == run_command("- --duration 1m --seed 7", input: lossy)
-    expect first != run_command("- --duration 1m --seed 8", input: lossy)
-  })
+  lossy = triangle + "loss 30%\nduplicate 30%"
+  first = report_of(lossy, "--duration 1m --seed 7")
+  expect first == report_of(lossy, "--duration 1m --seed 7")
+  expect first != report_of(lossy, "--duration 1m --seed 8")
 }
 
 test "an option that's out of range exits with 2" with scenarios {
-  with_tool(() => {
-    for option in [
-      "duration=0s", "duration=1001y", "interval=0s", "timeout=-1s", "threshold=-1ms",
-      "neighbors=0", "top=0",
-    ] {
-      result = run_command("triangle --{option}")
-      expect result.exit_code == 2 and result.stderr.contains("--{option.cut('=').0}")
-    }
-  })
+  for option in [
+    "duration=0s", "duration=1001y", "interval=0s", "timeout=-1s", "threshold=-1ms",
+    "neighbors=0", "top=0",
+  ] {
+    result = run_tool("triangle --{option}")
+    expect result.exit_code == 2 and result.stderr.contains("--{option.cut('=').0}")
+  }
 }
 
 test "each node gets its nearest mirrors, apart from one that's cut off" with scenarios {
@@ -131,18 +137,16 @@ test "each node gets its nearest mirrors, apart from one that's cut off" with sc
     route d b -
     loss 100% d c
     """
-  with_tool(() => {
-    expect run_command("- --threshold 0s", input: scenario).stdout.contains("""
-      Recommended mirrors
-      node  mirror  predicted ms  actual ms
-      a     c             10.000     10.000
-            b             30.000     30.000
-      b     c             35.000     35.000
-      c     b             35.000     35.000
-      d     (none)
+  expect report_of(scenario, "--threshold 0s").contains("""
+    Recommended mirrors
+    node  mirror  predicted ms  actual ms
+    a     c             10.000     10.000
+          b             30.000     30.000
+    b     c             35.000     35.000
+    c     b             35.000     35.000
+    d     (none)
 
-      """)
-  })
+    """)
 }
 
 test "each corner of a square gets the two corners beside it" with scenarios {
@@ -152,77 +156,69 @@ test "each corner of a square gets the two corners beside it" with scenarios {
     node c 141.421 100 0 100
     node d 100 141.421 100 0
     """
-  with_tool(() => {
-    rows = rows_under("Recommended mirrors", run_command("- --seed 6", input: square).stdout)
-    expect rows.size == 8
-    for row in rows { expect row.last() == "100.000" }
-  })
+  rows = rows_under("Recommended mirrors", report_of(square, "--seed 6"))
+  expect rows.size == 8
+  for row in rows { expect row.last() == "100.000" }
 }
 
 test "with a threshold that nobody passes, all predictions are 0 and tie" with scenarios {
-  with_tool(() => {
-    scenario = triangle + "at 59s route b c -"
-    expect run_command("- --threshold 1h --duration 1m", input: scenario).stdout.ends_with("""
-      Recommended mirrors
-      node  mirror  predicted ms  actual ms
-      a     b              0.000     10.000
-            c              0.000     50.000
-      b     a              0.000     10.000
-            c              0.000   no route
-      c     a              0.000     50.000
-            b              0.000   no route
+  scenario = triangle + "at 59s route b c -"
+  expect report_of(scenario, "--threshold 1h --duration 1m").ends_with("""
+    Recommended mirrors
+    node  mirror  predicted ms  actual ms
+    a     b              0.000     10.000
+          c              0.000     50.000
+    b     a              0.000     10.000
+          c              0.000   no route
+    c     a              0.000     50.000
+          b              0.000   no route
 
-      Prediction errors
-      pairs         count  median ms  90% ms  worst ms
-      pinged            2     10.000  50.000    50.000
-      never pinged      0
-      Left out: 1 pair with no route or no prediction.
+    Prediction errors
+    pairs         count  median ms  90% ms  worst ms
+    pinged            2     10.000  50.000    50.000
+    never pinged      0
+    Left out: 1 pair with no route or no prediction.
 
-      Worst predictions
-      from  to  predicted ms  actual ms
-      a     c          0.000     50.000
-      a     b          0.000     10.000
+    Worst predictions
+    from  to  predicted ms  actual ms
+    a     c          0.000     50.000
+    a     b          0.000     10.000
 
-      Triples that no geometry could fit: 0
+    Triples that no geometry could fit: 0
 
-      """)
-  })
+    """)
 }
 
 test "a pair counts as pinged if either end pinged the other" with scenarios {
-  with_tool(() => {
-    // Only a has time for a ping, and it's the only one to get a position.
-    expect run_command("triangle --duration 1ms").stdout.contains("Left out: 3 pairs")
+  // Only a has time for a ping, and it's the only one to get a position.
+  expect report_of(triangle, "--duration 1ms").contains("Left out: 3 pairs")
 
-    // One ping each covers two of the three pairs, or all three if they form a ring.
-    even = "node a 0 8 8\nnode b 8 0 8\nnode c 8 8 0"
-    var splits = Set<(Bool, Bool)>()
-    for seed in 1..=12 {
-      report = run_command("- --duration 1s --seed {seed}", input: even).stdout
-      _ = splits.add(
-        (
-          report.contains("\npinged            2") and report.contains("\nnever pinged      1"),
-          report.contains("\npinged            3") and report.contains("\nnever pinged      0"),
-        )
+  // One ping each covers two of the three pairs, or all three if they form a ring.
+  even = "node a 0 8 8\nnode b 8 0 8\nnode c 8 8 0"
+  var splits = Set<(Bool, Bool)>()
+  for seed in 1..=12 {
+    report = report_of(even, "--duration 1s --seed {seed}")
+    _ = splits.add(
+      (
+        report.contains("\npinged            2") and report.contains("\nnever pinged      1"),
+        report.contains("\npinged            3") and report.contains("\nnever pinged      0"),
       )
-    }
+    )
+  }
 
-    expect splits == Set.of([(true, false), (false, true)])
-  })
+  expect splits == Set.of([(true, false), (false, true)])
 }
 
 test "the replies that were counted and ignored are totaled" with scenarios {
-  with_tool(() => {
-    // Each ping between a and b gets four replies, and c is cut off.
-    scenario = triangle + "duplicate 100%\nloss 100% a c\nroute b c -"
-    printed = run_command("- --duration 20m", input: scenario).stdout
-    expect printed.starts_with("""
-      3 nodes sent 3,600 pings in 20m0s.
-      Replies: 1,200 counted, 3,600 ignored as repeated or late.
+  // Each ping between a and b gets four replies, and c is cut off.
+  scenario = triangle + "duplicate 100%\nloss 100% a c\nroute b c -"
+  printed = report_of(scenario, "--duration 20m")
+  expect printed.starts_with("""
+    3 nodes sent 3,600 pings in 20m0s.
+    Replies: 1,200 counted, 3,600 ignored as repeated or late.
 
-      """)
-    expect rows_under("Published coordinates", printed).map(row => row[7]) == ["600", "600", "0"]
-  })
+    """)
+  expect rows_under("Published coordinates", printed).map(row => row[7]) == ["600", "600", "0"]
 }
 
 test "each column of the errors has its own statistic" with scenarios {
@@ -234,50 +230,43 @@ test "each column of the errors has its own statistic" with scenarios {
     node d 3 6 8 0 10
     node e 4 7 9 10 0
     """
-  with_tool(() => {
-    expect run_command("- --threshold 1h --duration 4s --errors 3", input: scenario).stdout
-      .contains("""
-        Prediction errors
-        pairs         count  median ms  90% ms  worst ms
-        pinged           10      5.000   9.000    10.000
-        never pinged      0
+  expect report_of(scenario, "--threshold 1h --duration 4s --errors 3").contains("""
+    Prediction errors
+    pairs         count  median ms  90% ms  worst ms
+    pinged           10      5.000   9.000    10.000
+    never pinged      0
 
-        Worst predictions
-        from  to  predicted ms  actual ms
-        d     e          0.000     10.000
-        c     e          0.000      9.000
-        c     d          0.000      8.000
+    Worst predictions
+    from  to  predicted ms  actual ms
+    d     e          0.000     10.000
+    c     e          0.000      9.000
+    c     d          0.000      8.000
 
-        """)
-  })
+    """)
 }
 
 test "the table of coordinates shows a move only once it's past the threshold" with scenarios {
-  with_tool(() => {
-    // The one reply moves a by 2ms, and raises it by as much.
-    expect run_command("- --duration 1ms --threshold 2.001ms", input: pair(32)).stdout.contains("""
-      Published coordinates
-      #  node  x ms  y ms  z ms  height ms  confidence  replies  updates
-      0  a      0.0   0.0   0.0        0.0        0.00        1        0
-      1  b      0.0   0.0   0.0        0.0        0.00        0        0
+  // The one reply moves a by 2ms, and raises it by as much.
+  expect report_of(pair(32), "--duration 1ms --threshold 2.001ms").contains("""
+    Published coordinates
+    #  node  x ms  y ms  z ms  height ms  confidence  replies  updates
+    0  a      0.0   0.0   0.0        0.0        0.00        1        0
+    1  b      0.0   0.0   0.0        0.0        0.00        0        0
 
-      """)
-    expect run_command("- --duration 1ms --threshold 1.999ms", input: pair(32)).stdout.contains("""
-      Published coordinates
-      #  node  x ms  y ms  z ms  height ms  confidence  replies  updates
-      0  a     -0.7  -0.4   1.8        2.0        0.00        1        1
-      1  b      0.0   0.0   0.0        0.0        0.00        0        0
+    """)
+  expect report_of(pair(32), "--duration 1ms --threshold 1.999ms").contains("""
+    Published coordinates
+    #  node  x ms  y ms  z ms  height ms  confidence  replies  updates
+    0  a     -0.7  -0.4   1.8        2.0        0.00        1        1
+    1  b      0.0   0.0   0.0        0.0        0.00        0        0
 
-      """)
-  })
+    """)
 }
 
 test "a move of exactly the default threshold isn't published" with scenarios {
-  with_tool(() => {
-    printed = run_command("- --duration 1ms --seed {each(3, 30)}", input: pair(32)).stdout
-    expect rows_under("Published coordinates", printed)[0]
-      == ["0", "a", "0.0", "0.0", "0.0", "0.0", "0.00", "1", "0"]
-  })
+  printed = report_of(pair(32), "--duration 1ms --seed {each(3, 30)}")
+  expect rows_under("Published coordinates", printed)[0]
+    == ["0", "a", "0.0", "0.0", "0.0", "0.0", "0.00", "1", "0"]
 }
 
 data Published { coordinate: space.Coordinate = space.origin, updates: Int = 0 }
@@ -302,29 +291,27 @@ test "the table of coordinates follows the threshold rule, second by second" wit
   lossy = "node a 0 90 150\nnode b 90 0 120\nnode c 150 120 0\nloss 15%\nat 15s route a c 40"
   given = scenario.parse(lossy)
   var model = List.filled(3, Published {})
-  with_tool(() => {
-    for seconds in 1..=30 {
-      var expected = List<List<Text>>()
-      for id, member in simulation.run(given, Plan { ..usual, duration: seconds * 1s }).nodes {
-        model[id].follow(member.working.coordinate, limit)
-        Published { coordinate, updates } = model[id]
-        expected.push([
-          "{id}",
-          given.names[id],
-          as_printed(coordinate.position.x),
-          as_printed(coordinate.position.y),
-          as_printed(coordinate.position.z),
-          as_printed(coordinate.height),
-          member.working.confidence.to_fixed(2),
-          "{member.replies_counted}",
-          "{updates}",
-        ])
-      }
-
-      printed = run_command("- --duration {seconds}s --threshold {limit}ms", input: lossy).stdout
-      expect rows_under("Published coordinates", printed) == expected
+  for seconds in 1..=30 {
+    var expected = List<List<Text>>()
+    for id, member in simulation.run(given, Plan { ..usual, duration: seconds * 1s }).nodes {
+      model[id].follow(member.working.coordinate, limit)
+      Published { coordinate, updates } = model[id]
+      expected.push([
+        "{id}",
+        given.names[id],
+        as_printed(coordinate.position.x),
+        as_printed(coordinate.position.y),
+        as_printed(coordinate.position.z),
+        as_printed(coordinate.height),
+        member.working.confidence.to_fixed(2),
+        "{member.replies_counted}",
+        "{updates}",
+      ])
     }
-  })
+
+    printed = report_of(lossy, "--duration {seconds}s --threshold {limit}ms")
+    expect rows_under("Published coordinates", printed) == expected
+  }
 
   expect model.all(published => published.updates > 0)
 }
@@ -332,14 +319,12 @@ test "the table of coordinates follows the threshold rule, second by second" wit
 test "a reply counts up to --timeout, whether that's short or long" with scenarios {
   (option, milliseconds) =
     each(("--timeout 1ms", 1), ("--timeout 40ms", 40), ("", 5000), ("--timeout 2h", 7_200_000))
-  with_tool(() => {
-    command = "- --duration 3s {option}"
-    in_time = run_command(command, input: pair(32) + "route a b {milliseconds}").stdout
-    expect in_time.contains("Replies: 6 counted, 0 ignored")
+  options = "--duration 3s {option}"
+  in_time = report_of(pair(32) + "route a b {milliseconds}", options)
+  expect in_time.contains("Replies: 6 counted, 0 ignored")
 
-    late = run_command(command, input: pair(32) + "route a b {milliseconds}.001").stdout
-    expect late.contains("Replies: 0 counted, 6 ignored")
-  })
+  late = report_of(pair(32) + "route a b {milliseconds}.001", options)
+  expect late.contains("Replies: 0 counted, 6 ignored")
 }
 
 test "--duration and --interval set the number of pings" with scenarios {
@@ -348,16 +333,12 @@ test "--duration and --interval set the number of pings" with scenarios {
     ("--duration 1s --interval 10ms", "2 nodes sent 200 pings in 1s."),
     ("--duration 48h --interval 1h", "2 nodes sent 96 pings in 48h0m0s."),
   )
-  with_tool(() => {
-    expect run_command("- {options}", input: pair(32)).stdout.lines()[0] == line
-  })
+  expect report_of(pair(32), options).lines()[0] == line
 }
 
 test "half of the nodes ping in half of a short interval" with scenarios {
-  with_tool(() => {
-    expect run_command("- --interval 20us --duration 10us", input: grid()).stdout.lines()[0]
-      == "30 nodes sent 15 pings in 10µs."
-  })
+  expect report_of(grid(), "--interval 20us --duration 10us").lines()[0]
+    == "30 nodes sent 15 pings in 10µs."
 }
 
 // The 30 nodes of the grid, with one route so slow that each of the other 28 nodes is a shortcut.
@@ -365,13 +346,11 @@ fn crowd() -> Text { grid() + "route n0 n29 1000\n" }
 
 test "--neighbors limits the pairs that ping" with scenarios {
   neighbors = each(1, 3, 16, 29, 100)
-  with_tool(() => {
-    printed = run_command("- --duration 40s --neighbors {neighbors}", input: crowd()).stdout
-    pinged = rows_under("Prediction errors", printed)[0][1].to_int() else panic("it's a count")
+  printed = report_of(crowd(), "--duration 40s --neighbors {neighbors}")
+  pinged = rows_under("Prediction errors", printed)[0][1].to_int() else panic("it's a count")
 
-    // Two nodes may choose each other. With 29 neighbors, they all do.
-    expect 15 * min(neighbors, 29) <= pinged <= min(30 * neighbors, 435)
-  })
+  // Two nodes may choose each other. With 29 neighbors, they all do.
+  expect 15 * min(neighbors, 29) <= pinged <= min(30 * neighbors, 435)
 }
 
 test "--top, --errors and --triples each set the length of their own list" with scenarios {
@@ -382,21 +361,16 @@ test "--top, --errors and --triples each set the length of their own list" with 
     ("--top 7 --errors 11 --triples 9", 7, 11, 9),
     ("--top 1000 --errors 1000 --triples 1000", 29, 435, 28),
   )
-  with_tool(() => {
-    printed = run_command("- --duration 5s {options}", input: crowd()).stdout
-    expect rows_under("Recommended mirrors", printed).size == 30 * mirrors
-    expect rows_under("Worst predictions", printed).size == errors
-    expect rows_under("Triples that no geometry could fit: 28", printed).size == impossible
-    expect printed.contains("could fit: 28\n")
-  })
+  printed = report_of(crowd(), "--duration 5s {options}")
+  expect rows_under("Recommended mirrors", printed).size == 30 * mirrors
+  expect rows_under("Worst predictions", printed).size == errors
+  expect rows_under("Triples that no geometry could fit: 28", printed).size == impossible
+  expect printed.contains("could fit: 28\n")
 }
 
 test "the other options default to 16 neighbors, a threshold of 2ms and seed 1" with scenarios {
-  with_tool(() => {
-    plain = run_command("- --duration 20s", input: crowd())
-    expect plain
-      == run_command("- --duration 20s --neighbors 16 --threshold 2ms --seed 1", input: crowd())
-  })
+  plain = report_of(crowd(), "--duration 20s")
+  expect plain == report_of(crowd(), "--duration 20s --neighbors 16 --threshold 2ms --seed 1")
 }
 
 fn number(cell: Str) -> F64 { cell.to_float() else panic("{cell} is a number") }
@@ -410,46 +384,42 @@ fn predicted_by(a: [Text], b: [Text]) -> F64 {
 test "the printed recommendations follow from the printed coordinates" with scenarios {
   given = scenario.parse(cities())
   threshold = each("0s", "20ms")
-  with_tool(() => {
-    printed = run_command("- --duration 2m --top 6 --threshold {threshold}", input: cities()).stdout
-    coordinates = rows_under("Published coordinates", printed)
-    var lists = List<List<(Int, F64)>>()  // Each client's mirrors, and their predictions.
-    for row in rows_under("Recommended mirrors", printed) {
-      [name, predicted, actual] = row.last_items(3) else panic("a row has a mirror")
-      if row.size == 4 {
-        expect row[0] == given.names[lists.size]
-        lists.push([])
-      }
-
-      client = lists.size - 1
-      mirror = given.names.find(name) else panic("{name} is a node")
-      expect number(actual) == given.delays.between(client, mirror).map(space.to_milliseconds)
-
-      // Eight numbers that are each rounded by up to 0.05ms can add up to 0.274ms.
-      expect (number(predicted) - predicted_by(coordinates[client], coordinates[mirror])).abs()
-        < 0.275
-      lists[client].push((mirror, number(predicted)))
+  printed = report_of(cities(), "--duration 2m --top 6 --threshold {threshold}")
+  coordinates = rows_under("Published coordinates", printed)
+  var lists = List<List<(Int, F64)>>()  // Each client's mirrors, and their predictions.
+  for row in rows_under("Recommended mirrors", printed) {
+    [name, predicted, actual] = row.last_items(3) else panic("a row has a mirror")
+    if row.size == 4 {
+      expect row[0] == given.names[lists.size]
+      lists.push([])
     }
 
-    expect lists.size == 24
-    for client, list in lists {
-      expect list == list.sorted_by(((mirror, predicted)) => (predicted, mirror))
-      expect list.map(pick => pick.0).sorted()
-        == [1, 5, 8, 13, 20, 22].filter(mirror => mirror != client)
-    }
-  })
+    client = lists.size - 1
+    mirror = given.names.find(name) else panic("{name} is a node")
+    expect number(actual) == given.delays.between(client, mirror).map(space.to_milliseconds)
+
+    // Eight numbers that are each rounded by up to 0.05ms can add up to 0.274ms.
+    expect (number(predicted) - predicted_by(coordinates[client], coordinates[mirror])).abs()
+      < 0.275
+    lists[client].push((mirror, number(predicted)))
+  }
+
+  expect lists.size == 24
+  for client, list in lists {
+    expect list == list.sorted_by(((mirror, predicted)) => (predicted, mirror))
+    expect list.map(pick => pick.0).sorted()
+      == [1, 5, 8, 13, 20, 22].filter(mirror => mirror != client)
+  }
 }
 
 test "the example ends as README.md says" with scenarios {
-  with_tool(() => {
-    expect run_command("-", input: cities()).stdout.ends_with("""
-      Triples that no geometry could fit: 2
-      from   to     via        direct ms  detour ms
-      seoul  tokyo  singapore    190.000    146.000
-      seoul  tokyo  mumbai       190.000    189.000
+  expect report_of(cities()).ends_with("""
+    Triples that no geometry could fit: 2
+    from   to     via        direct ms  detour ms
+    seoul  tokyo  singapore    190.000    146.000
+    seoul  tokyo  mumbai       190.000    189.000
 
-      """)
-  })
+    """)
 }
 
 test "probing the example goes as README.md says" with scenarios {
@@ -470,18 +440,6 @@ test "probing the example goes as README.md says" with scenarios {
     chosen            24        0       0    0.000   0.000     0.000
 
     """)
-}
-
-// Runs a scenario that has to succeed, and returns all that it printed.
-fn report_of(input: Str, options: Str) -> Text {
-  var printed = ""
-  with_tool(() => {
-    result = run_command("- {options}", input: input)
-    expect result.exit_code == 0 and result.stderr == ""
-    printed = result.stdout
-  })
-
-  printed
 }
 
 test "195 clients whose only routes are to 5 mirrors all get recommendations" with scenarios {
@@ -872,11 +830,8 @@ test "--probe 0 adds no section" with scenarios {
 
 test "a bad --probe is refused as a bad --errors is" with scenarios {
   value = each("-1", "x", "1.5", "99999999999999999999", "72057594037927937")
-  with_tool(() => {
-    message = run_command("triangle --errors {value}").stderr.replace("--errors", "--probe")
-    expect run_command("triangle --probe {value}")
-      == CommandResult { exit_code: 2, stderr: message }
-  })
+  message = run_tool("triangle --errors {value}").stderr.replace("--errors", "--probe")
+  expect run_tool("triangle --probe {value}") == CommandResult { exit_code: 2, stderr: message }
 }
 
 test "each node has a row for its chosen mirror, and the probes are totaled" with scenarios {
@@ -1523,10 +1478,8 @@ test "a restart has to name exactly one node" with scenarios {
     ("m a", "expected `restart NODE`"),
     ("", "expected `restart NODE`"),
   )
-  with_tool(() => {
-    expect run_command("-", input: mirror_and_client + "at 10m restart {names}\n")
-      == CommandResult { exit_code: 1, stderr: "roundtrips: line 4: {message}\n" }
-  })
+  expect run_tool("-", mirror_and_client + "at 10m restart {names}\n")
+    == CommandResult { exit_code: 1, stderr: "roundtrips: line 4: {message}\n" }
 }
 
 // The last reply has arrived by 4.99s, so nothing is counted after these restarts, and every route
@@ -1871,10 +1824,8 @@ test "a line with an unknown first word is reported, and not an earlier one" wit
     ("# delays\nnode a 0 10\nnode b 11 0\nmirrors zed\n\nlos 5%\nmirror a\n", 6),
   )
   message = "expected `node`, `mirrors`, or a change such as `at 10m loss 5%`"
-  with_tool(() => {
-    expect run_command("-", input: input)
-      == CommandResult { exit_code: 1, stderr: "roundtrips: line {line}: {message}\n" }
-  })
+  expect run_tool("-", input)
+    == CommandResult { exit_code: 1, stderr: "roundtrips: line {line}: {message}\n" }
 }
 
 test "a lone node's report comes at once, however long the run" with scenarios {
