@@ -1,6 +1,7 @@
 // These tests run the real main on a simulated machine.
 import server/scenarios { CommandResult, run_command, start_command }
 import ./accuracy
+import ./command/reading { Row, listed_for, table_in }
 import ./simulation { usual }
 import ./space
 import ./tables { Access, access_table, cities, grid, pair, table_text, triangle }
@@ -21,13 +22,6 @@ pub fn report_of(input: Str, options: Str = "") -> Text {
   result = run_tool("- {options}", input)
   expect result.exit_code == 0 and result.stderr == ""
   result.stdout
-}
-
-// Returns the words in each row of the table that has this heading, without the column names.
-fn rows_under(heading: Str, printed: Str) -> List<List<Text>> {
-  (_, some(rest)) = printed.cut_text(heading) else return []
-  lines = rest.cut_text("\n\n").0.lines()
-  lines.last_items(max(lines.size - 2, 0)).map(line => line.words().map(word => copy word))
 }
 
 test "impossible triples are listed" with scenarios {
@@ -156,9 +150,8 @@ test "each corner of a square gets the two corners beside it" with scenarios {
     node c 141.421 100 0 100
     node d 100 141.421 100 0
     """
-  rows = rows_under("Recommended mirrors", report_of(square, "--seed 6"))
-  expect rows.size == 8
-  for row in rows { expect row.last() == "100.000" }
+  actual = table_in(report_of(square, "--seed 6"), :recommended).column("actual ms")
+  expect actual.size == 8 and actual.all(delay => delay == "100.000")
 }
 
 test "with a threshold that nobody passes, all predictions are 0 and tie" with scenarios {
@@ -195,18 +188,13 @@ test "a pair counts as pinged if either end pinged the other" with scenarios {
 
   // One ping each covers two of the three pairs, or all three if they form a ring.
   even = "node a 0 8 8\nnode b 8 0 8\nnode c 8 8 0"
-  var splits = Set<(Bool, Bool)>()
+  var splits = Set<List<Text>>()
   for seed in 1..=12 {
-    report = report_of(even, "--duration 1s --seed {seed}")
-    _ = splits.add(
-      (
-        report.contains("\npinged            2") and report.contains("\nnever pinged      1"),
-        report.contains("\npinged            3") and report.contains("\nnever pinged      0"),
-      )
-    )
+    errors = table_in(report_of(even, "--duration 1s --seed {seed}"), :errors)
+    _ = splits.add([errors.row("pinged").cell("count"), errors.row("never pinged").cell("count")])
   }
 
-  expect splits == Set.of([(true, false), (false, true)])
+  expect splits.keys().sorted() == [["2", "1"], ["3", "0"]]
 }
 
 test "the replies that were counted and ignored are totaled" with scenarios {
@@ -218,7 +206,7 @@ test "the replies that were counted and ignored are totaled" with scenarios {
     Replies: 1,200 counted, 3,600 ignored as repeated or late.
 
     """)
-  expect rows_under("Published coordinates", printed).map(row => row[7]) == ["600", "600", "0"]
+  expect table_in(printed, :coordinates).column("replies") == ["600", "600", "0"]
 }
 
 test "each column of the errors has its own statistic" with scenarios {
@@ -265,7 +253,7 @@ test "the table of coordinates shows a move only once it's past the threshold" w
 
 test "a move of exactly the default threshold isn't published" with scenarios {
   printed = report_of(pair(32), "--duration 1ms --seed {each(3, 30)}")
-  expect rows_under("Published coordinates", printed)[0]
+  expect table_in(printed, :coordinates).row("a").all_cells()
     == ["0", "a", "0.0", "0.0", "0.0", "0.0", "0.00", "1", "0"]
 }
 
@@ -310,7 +298,7 @@ test "the table of coordinates follows the threshold rule, second by second" wit
     }
 
     printed = report_of(lossy, "--duration {seconds}s --threshold {limit}ms")
-    expect rows_under("Published coordinates", printed) == expected
+    expect table_in(printed, :coordinates).rows.map(row => row.all_cells()) == expected
   }
 
   expect model.all(published => published.updates > 0)
@@ -347,7 +335,8 @@ fn crowd() -> Text { grid() + "route n0 n29 1000\n" }
 test "--neighbors limits the pairs that ping" with scenarios {
   neighbors = each(1, 3, 16, 29, 100)
   printed = report_of(crowd(), "--duration 40s --neighbors {neighbors}")
-  pinged = rows_under("Prediction errors", printed)[0][1].to_int() else panic("it's a count")
+  pinged =
+    table_in(printed, :errors).row("pinged").cell("count").to_int() else panic("it's a count")
 
   // Two nodes may choose each other. With 29 neighbors, they all do.
   expect 15 * min(neighbors, 29) <= pinged <= min(30 * neighbors, 435)
@@ -362,9 +351,9 @@ test "--top, --errors and --triples each set the length of their own list" with 
     ("--top 1000 --errors 1000 --triples 1000", 29, 435, 28),
   )
   printed = report_of(crowd(), "--duration 5s {options}")
-  expect rows_under("Recommended mirrors", printed).size == 30 * mirrors
-  expect rows_under("Worst predictions", printed).size == errors
-  expect rows_under("Triples that no geometry could fit: 28", printed).size == impossible
+  expect table_in(printed, :recommended).rows.size == 30 * mirrors
+  expect table_in(printed, :worst).rows.size == errors
+  expect table_in(printed, :triples).rows.size == impossible
   expect printed.contains("could fit: 28\n")
 }
 
@@ -373,41 +362,37 @@ test "the other options default to 16 neighbors, a threshold of 2ms and seed 1" 
   expect plain == report_of(crowd(), "--duration 20s --neighbors 16 --threshold 2ms --seed 1")
 }
 
-fn number(cell: Str) -> F64 { cell.to_float() else panic("{cell} is a number") }
-
 // Works out a prediction as a reader would, from two rows of the table of coordinates.
-fn predicted_by(a: [Text], b: [Text]) -> F64 {
-  [x, y, z] = [2, 3, 4].map(column => number(a[column]) - number(b[column])) else panic("3 axes")
-  x.hypot(y).hypot(z) + number(a[5]) + number(b[5])
+fn predicted_by(a: Row, b: Row) -> F64 {
+  [x, y, z] =
+    ["x ms", "y ms", "z ms"].map(axis => a.number(axis) - b.number(axis)) else panic("3 axes")
+  x.hypot(y).hypot(z) + a.number("height ms") + b.number("height ms")
 }
 
 test "the printed recommendations follow from the printed coordinates" with scenarios {
   given = scenario.parse(cities())
-  threshold = each("0s", "20ms")
-  printed = report_of(cities(), "--duration 2m --top 6 --threshold {threshold}")
-  coordinates = rows_under("Published coordinates", printed)
-  var lists = List<List<(Int, F64)>>()  // Each client's mirrors, and their predictions.
-  for row in rows_under("Recommended mirrors", printed) {
-    [name, predicted, actual] = row.last_items(3) else panic("a row has a mirror")
-    if row.size == 4 {
-      expect row[0] == given.names[lists.size]
-      lists.push([])
+  printed = report_of(cities(), "--duration 2m --top 6 --threshold {each("0s", "20ms")}")
+  coordinates = table_in(printed, :coordinates).rows
+  recommended = table_in(printed, :recommended)
+  expect given.names.size == 24
+  expect recommended.column("node").filter(name => name != "") == given.names
+  expect recommended.rows[0].cell("node") != ""
+
+  for client, name in given.names {
+    var list = List<(F64, Int)>()  // Each is a prediction, and its mirror.
+    for row in recommended.under(name).rows {
+      mirror = given.names.find(row.cell("mirror")) else panic("a mirror is a node")
+      actual = given.delays.between(client, mirror)
+      expect row.number("actual ms") == actual.map(space.to_milliseconds)
+
+      // Eight numbers that are each rounded by up to 0.05ms can add up to 0.274ms.
+      predicted = row.number("predicted ms")
+      expect (predicted - predicted_by(coordinates[client], coordinates[mirror])).abs() < 0.275
+      list.push((predicted, mirror))
     }
 
-    client = lists.size - 1
-    mirror = given.names.find(name) else panic("{name} is a node")
-    expect number(actual) == given.delays.between(client, mirror).map(space.to_milliseconds)
-
-    // Eight numbers that are each rounded by up to 0.05ms can add up to 0.274ms.
-    expect (number(predicted) - predicted_by(coordinates[client], coordinates[mirror])).abs()
-      < 0.275
-    lists[client].push((mirror, number(predicted)))
-  }
-
-  expect lists.size == 24
-  for client, list in lists {
-    expect list == list.sorted_by(((mirror, predicted)) => (predicted, mirror))
-    expect list.map(pick => pick.0).sorted()
+    expect list == list.sorted_by(pick => pick)
+    expect list.map(pick => pick.1).sorted()
       == [1, 5, 8, 13, 20, 22].filter(mirror => mirror != client)
   }
 }
@@ -446,9 +431,8 @@ test "195 clients whose only routes are to 5 mirrors all get recommendations" wi
   table = table_text(200, (a, b) => if (a < 5) == (b < 5) { none } else { F64(20 + (a + b) % 50) })
   input = "mirrors n0 n1 n2 n3 n4\n" + table
   printed = report_of(input, "--duration 20s")
-  rows = rows_under("Recommended mirrors", printed)
-  for mirror in 0..5 { expect rows[mirror] == ["n{mirror}", "(none)"] }
-  expect printed.count("(none)") == 5 and rows.size == 5 + 195 * 2
+  for mirror in 0..5 { expect listed_for("n{mirror}", printed) == [] }
+  expect printed.count("(none)") == 5 and table_in(printed, :recommended).rows.size == 5 + 195 * 2
   expect printed.starts_with("200 nodes sent 4,000 pings in 20s.\nReplies: 4,000 counted,")
 }
 
@@ -737,9 +721,9 @@ test "the summary counts the nodes whose rows show a reply but no update" (
   settings = node.Settings { timeout: 5s, threshold: Int(threshold) * 50us }
   plan = Plan { ..usual, duration: 3s, seed, settings }
   run = simulation.run(given, plan)
-  rows = rows_under("Published coordinates", report.coordinates(given.names, run))
+  rows = table_in(report.coordinates(given.names, run), :coordinates).rows
   advice = "never moved past the threshold. Try a lower --threshold."
-  expected = match rows.count(row => row[7] != "0" and row[8] == "0") {
+  expected = match rows.count(row => row.cell("replies") != "0" and row.cell("updates") == "0") {
     0 => ""
     1 => "1 node {advice}\n"
     several => "{several} nodes {advice}\n"
@@ -790,11 +774,10 @@ test "whatever rounds to zero prints as 0.0, and every other coordinate as it ro
   (ab, ac, bc) = (F64(delays[0]) / 100.0, F64(delays[1]) / 100.0, F64(delays[2]) / 100.0)
   given = scenario.parse("node a 0 {ab} {ac}\nnode b {ab} 0 {bc}\nnode c {ac} {bc} 0")
   run = simulation.run(given, Plan { ..usual, duration: (Int(seconds) + 1) * 1s, seed })
-  for id, row in rows_under("Published coordinates", report.coordinates(given.names, run)) {
+  for id, row in table_in(report.coordinates(given.names, run), :coordinates).rows {
     space.Coordinate { position, height } = run.nodes[id].published
-    for column, value in [position.x, position.y, position.z, height] {
-      expect row[2 + column] == as_printed(value)
-    }
+    expect row.cells(["x ms", "y ms", "z ms", "height ms"])
+      == [position.x, position.y, position.z, height].map(as_printed)
   }
 }
 
@@ -1506,8 +1489,9 @@ test "whichever nodes have just restarted, they're in no pick and no prediction"
     expect errors.count(name) == if awake.has(name) { others } else { 0 }
   }
 
-  for row in rows_under("Chosen mirrors", chosen).first_items(5) {
-    expect if awake.has(row[0]) and others > 0 { awake.has(row[1]) } else { row[1] == "(none)" }
+  for name in given.names {
+    mirror = table_in(chosen, :chosen).row(name).cell("mirror")
+    expect if awake.has(name) and others > 0 { awake.has(mirror) } else { mirror == "(none)" }
   }
 }
 
@@ -1524,12 +1508,12 @@ test "a restart that stays within the threshold leaves what's published as it wa
   options = "--duration 1m --threshold 6ms"
   without = report_of(input, options)
   restarted = report_of(input + "at 59900ms restart a", options)
-  row = rows_under("Published coordinates", restarted)[0]
-  expect row == ["0", "a", "-4.7", "-3.2", "1.6", "1.0", "0.00", "60", "6"]
+  row = table_in(restarted, :coordinates).row("a")
+  expect row.all_cells() == ["0", "a", "-4.7", "-3.2", "1.6", "1.0", "0.00", "60", "6"]
 
-  usual_row = rows_under("Published coordinates", without)[0]
-  expect row[..6] == usual_row[..6] and row[7..] == usual_row[7..]
-  expect rows_under("Recommended mirrors", restarted) == [["a", "(none)"], ["b", "(none)"]]
+  kept = ["#", "x ms", "y ms", "z ms", "height ms", "replies", "updates"]
+  expect row.cells(kept) == table_in(without, :coordinates).row("a").cells(kept)
+  expect listed_for("a", restarted) == [] and listed_for("b", restarted) == []
 }
 
 test "a client isn't sent to the other island's mirror" with scenarios {
@@ -1653,22 +1637,6 @@ test "a route that's cut or added keeps its mirror listed, but not one added too
     """
 }
 
-// Each node's rows under "Recommended mirrors": a mirror's number, and its `actual ms`. The nodes
-// have to be named n0, n1 and so on.
-fn listed_in(printed: Str) -> List<List<(Int, Text)>> {
-  var lists = List<List<(Int, Text)>>()
-  for row in rows_under("Recommended mirrors", printed) {
-    starts_list = not row[1].contains(".")  // In a later row, that's the prediction.
-    if starts_list { lists.push([]) }
-    cells = if starts_list { row[1..] } else { row[..] }
-    if cells[0].trim_prefix("n").to_int() is some(mirror) {
-      lists[lists.size - 1].push((mirror, cells[2..].join(" ")))
-    }
-  }
-
-  lists
-}
-
 fn World.report(self, options: Str) -> Text {
   timeout = @plan().settings.timeout
   report_of(@text(), "--duration 10s --threshold 0s --timeout {timeout} {options}")
@@ -1689,12 +1657,15 @@ test "a node is listed the best mirrors that it had a route to, and the first is
   })
 
   printed = drawn.report("--top {top} --probe 1")
-  expect listed_in(printed).map(list => list.map(row => row.0)) == expected
+  expect table_in(printed, :recommended).column("node").filter(name => name != "") == given.names
+  for client, name in given.names {
+    expect listed_for(name, printed).map(pick => pick.0) == expected[client].map(id => "n{id}")
+  }
 
   firsts = expected.map(list => list.first().map(mirror => Size(mirror)))
   verdict = accuracy.judge(firsts, given.mirrors, run.network, drawn.plan().settings.timeout)
-  expect rows_under("Extra delay", printed)[0][..4]
-    == ["recommended", "{verdict.nearest}", "{verdict.further}", "{verdict.failed}"]
+  expect table_in(printed, :extra_delay).row("recommended").cells(["nearest", "further", "failed"])
+    == ["{verdict.nearest}", "{verdict.further}", "{verdict.failed}"]
 }
 
 test "a mirror that loses everything keeps its place, and shows as all lost" with scenarios {
@@ -1813,8 +1784,12 @@ test "a mirror is all lost only at a loss of 100% at the end, on a route that is
 test "a listed mirror shows a delay only if a message could get through, and else says why not" (
   drawn: World,
 ) with scenarios {
-  for client, list in listed_in(drawn.report("--top 4")) {
-    for (mirror, actual) in list { expect actual == drawn.actual(client, mirror) }
+  names = scenario.parse(drawn.text()).names
+  printed = drawn.report("--top 4")
+  for client, name in names {
+    for (mirror, actual) in listed_for(name, printed) {
+      expect actual == drawn.actual(client, names.find(mirror) else panic("a mirror is a node"))
+    }
   }
 }
 
