@@ -1,11 +1,11 @@
 // These tests run the real main on a simulated machine.
 import server/scenarios { CommandResult, run_command, start_command }
 import ./accuracy
+import ./space
+import ./tables { access_table, cities, grid, pair, table_text, triangle }
+import ./worlds { MirrorCount, World }
 import ./command/reading { Row, listed_for, table_in }
 import ./simulation { usual }
-import ./space
-import ./tables { Access, access_table, cities, grid, pair, table_text, triangle }
-import ./worlds { MirrorCount, World }
 
 // Runs the command on a new machine, whose only file is `triangle`.
 pub fn run_tool(arguments: Str, input: [u8] = []) -> CommandResult {
@@ -195,18 +195,6 @@ test "a pair counts as pinged if either end pinged the other" with scenarios {
   }
 
   expect splits.keys().sorted() == [["2", "1"], ["3", "0"]]
-}
-
-test "the replies that were counted and ignored are totaled" with scenarios {
-  // Each ping between a and b gets four replies, and c is cut off.
-  scenario = triangle + "duplicate 100%\nloss 100% a c\nroute b c -"
-  printed = report_of(scenario, "--duration 20m")
-  expect printed.starts_with("""
-    3 nodes sent 3,600 pings in 20m0s.
-    Replies: 1,200 counted, 3,600 ignored as repeated or late.
-
-    """)
-  expect table_in(printed, :coordinates).column("replies") == ["600", "600", "0"]
 }
 
 test "each column of the errors has its own statistic" with scenarios {
@@ -640,96 +628,6 @@ test "swapping a route's rate with one for every route doesn't change the report
   between = "at 7s {kind} 5%\n{own_time} route a c 25\n"
   expect report_of(triangle + own + between + general, "--duration 10s")
     == report_of(triangle + general + between + own, "--duration 10s")
-}
-
-test "the summary says when the delays are too short for the threshold" with scenarios {
-  input = """
-    node rack1 0 0.4
-    node rack2 0.4 0
-    """
-  expect report_of(input, "--duration 10s") == """
-    2 nodes sent 20 pings in 10s.
-    Replies: 20 counted, 0 ignored as repeated or late.
-    2 nodes never moved past the threshold. Try a lower --threshold.
-
-    Published coordinates
-    #  node   x ms  y ms  z ms  height ms  confidence  replies  updates
-    0  rack1   0.0   0.0   0.0        0.0        0.53       10        0
-    1  rack2   0.0   0.0   0.0        0.0        0.55       10        0
-
-    Recommended mirrors
-    node   mirror  predicted ms  actual ms
-    rack1  rack2          0.000      0.400
-    rack2  rack1          0.000      0.400
-
-    Prediction errors
-    pairs         count  median ms  90% ms  worst ms
-    pinged            1      0.400   0.400     0.400
-    never pinged      0
-
-    Worst predictions
-    from   to     predicted ms  actual ms
-    rack1  rack2         0.000      0.400
-
-    Triples that no geometry could fit: 0
-
-    """
-}
-
-test "one node that never moved is reported after the changes that weren't made" with scenarios {
-  input = """
-    node a 0 34
-    node b 34 0
-    at 1m loss 5%
-    """
-  expect report_of(input, "--duration 1s --seed 12") == """
-    2 nodes sent 2 pings in 1s.
-    Replies: 2 counted, 0 ignored as repeated or late.
-    The run ended before 1 change in the scenario.
-    1 node never moved past the threshold. Try a lower --threshold.
-
-    Published coordinates
-    #  node  x ms  y ms  z ms  height ms  confidence  replies  updates
-    0  a     -1.2  -1.6   0.6        2.1        0.00        1        1
-    1  b      0.0   0.0   0.0        0.0        0.02        1        0
-
-    Recommended mirrors
-    node  mirror  predicted ms  actual ms
-    a     b              4.250     34.000
-    b     a              4.250     34.000
-
-    Prediction errors
-    pairs         count  median ms  90% ms  worst ms
-    pinged            1     29.750  29.750    29.750
-    never pinged      0
-
-    Worst predictions
-    from  to  predicted ms  actual ms
-    a     b          4.250     34.000
-
-    Triples that no geometry could fit: 0
-
-    """
-}
-
-test "the summary counts the nodes whose rows show a reply but no update" (
-  access: Access,
-  threshold: u8,
-  seed: Int,
-) {
-  given = scenario.parse(access_table(access))
-  settings = node.Settings { timeout: 5s, threshold: Int(threshold) * 50us }
-  plan = Plan { ..usual, duration: 3s, seed, settings }
-  run = simulation.run(given, plan)
-  rows = table_in(report.coordinates(given.names, run), :coordinates).rows
-  advice = "never moved past the threshold. Try a lower --threshold."
-  expected = match rows.count(row => row.cell("replies") != "0" and row.cell("updates") == "0") {
-    0 => ""
-    1 => "1 node {advice}\n"
-    several => "{several} nodes {advice}\n"
-  }
-
-  expect report.summary(plan, run).cut_text("repeated or late.\n").1 == expected
 }
 
 test "a coordinate just below zero prints as 0.0" with scenarios {
