@@ -1,11 +1,11 @@
 // These tests run the real main on a simulated machine.
 import server/scenarios { CommandResult, run_command, start_command }
 import ./accuracy
+import ./simulation { usual }
 import ./space
-import ./tables { access_table, cities, grid, pair, table_text, triangle }
+import ./tables { access_table, cities, grid, pair, triangle }
 import ./worlds { MirrorCount, World }
 import ./command/reading { Row, listed_for, table_in }
-import ./simulation { usual }
 
 // Runs the command on a new machine, whose only file is `triangle`.
 pub fn run_tool(arguments: Str, input: [u8] = []) -> CommandResult {
@@ -342,221 +342,6 @@ test "probing the example goes as README.md says" with scenarios {
     chosen            24        0       0    0.000   0.000     0.000
 
     """)
-}
-
-test "195 clients whose only routes are to 5 mirrors all get recommendations" with scenarios {
-  table = table_text(200, (a, b) => if (a < 5) == (b < 5) { none } else { F64(20 + (a + b) % 50) })
-  input = "mirrors n0 n1 n2 n3 n4\n" + table
-  printed = report_of(input, "--duration 20s")
-  for mirror in 0..5 { expect listed_for("n{mirror}", printed) == [] }
-  expect printed.count("(none)") == 5 and table_in(printed, :recommended).rows.size == 5 + 195 * 2
-  expect printed.starts_with("200 nodes sent 4,000 pings in 20s.\nReplies: 4,000 counted,")
-}
-
-test "clients that only have a route to a hub all ping it" with scenarios {
-  input = """
-    node hub 0 80 80 80
-    node a 80 0 - -
-    node b 80 - 0 -
-    node c 80 - - 0
-    mirrors hub
-    """
-  expect report_of(input, "--duration 1s --seed 22") == """
-    4 nodes sent 4 pings in 1s.
-    Replies: 4 counted, 0 ignored as repeated or late.
-
-    Published coordinates
-    #  node  x ms  y ms  z ms  height ms  confidence  replies  updates
-    0  hub    1.3   4.0   2.7        5.0        0.00        1        1
-    1  a      7.1  -3.4   2.4        4.4        0.02        1        1
-    2  b     -2.8  -3.8  -0.6        4.4        0.02        1        1
-    3  c      3.8   3.3  -6.4        4.4        0.02        1        1
-
-    Recommended mirrors
-    node  mirror  predicted ms  actual ms
-    hub   (none)
-    a     hub           18.750     80.000
-    b     hub           18.750     80.000
-    c     hub           18.750     80.000
-
-    Prediction errors
-    pairs         count  median ms  90% ms  worst ms
-    pinged            3     61.250  61.250    61.250
-    never pinged      0
-    Left out: 3 pairs with no route or no prediction.
-
-    Worst predictions
-    from  to  predicted ms  actual ms
-    hub   a         18.750     80.000
-    hub   b         18.750     80.000
-    hub   c         18.750     80.000
-
-    Triples that no geometry could fit: 0
-
-    """
-}
-
-test "two groups keep their pings and their recommendations to themselves" with scenarios {
-  input = """
-    node a 0 40 - -
-    node b 40 0 - -
-    node c - - 0 60
-    node d - - 60 0
-    mirrors b d
-    """
-  expect report_of(input, "--duration 20s --seed 79") == """
-    4 nodes sent 80 pings in 20s.
-    Replies: 80 counted, 0 ignored as repeated or late.
-
-    Published coordinates
-    #  node  x ms   y ms  z ms  height ms  confidence  replies  updates
-    0  a     -5.0   -7.9   1.9       10.0        0.87       20        4
-    1  b      4.5    5.4  -4.3        7.5        0.88       20        3
-    2  c      8.7  -10.7  -2.9       14.2        0.87       20        5
-    3  d     -9.8    9.4   3.7       13.9        0.88       20        5
-
-    Recommended mirrors
-    node  mirror  predicted ms  actual ms
-    a     b             34.932     40.000
-    b     (none)
-    c     d             56.199     60.000
-    d     (none)
-
-    Prediction errors
-    pairs         count  median ms  90% ms  worst ms
-    pinged            2      3.801   5.068     5.068
-    never pinged      0
-    Left out: 4 pairs with no route or no prediction.
-
-    Worst predictions
-    from  to  predicted ms  actual ms
-    a     b         34.932     40.000
-    c     d         56.199     60.000
-
-    Triples that no geometry could fit: 0
-
-    """
-}
-
-test "a route that's added before the end is pinged, and a node with no route sends nothing"
-    with scenarios {
-  input = """
-    node a 0 - -
-    node b - 0 -
-    node c - - 0
-    at 5s route a b 50
-    at 10s route b c 50
-    """
-  expect report_of(input, "--duration 10s --seed 9") == """
-    3 nodes sent 20 pings in 10s.
-    Replies: 10 counted, 0 ignored as repeated or late.
-    The run ended before 1 change in the scenario.
-
-    Published coordinates
-    #  node  x ms  y ms  z ms  height ms  confidence  replies  updates
-    0  a      3.3   6.5  -4.7        8.8        0.21        5        3
-    1  b     -5.0  -5.0   3.8        7.7        0.24        5        3
-    2  c      0.0   0.0   0.0        0.0        0.00        0        0
-
-    Recommended mirrors
-    node  mirror  predicted ms  actual ms
-    a     b             33.002     50.000
-    b     a             33.002     50.000
-    c     (none)
-
-    Prediction errors
-    pairs         count  median ms  90% ms  worst ms
-    pinged            1     16.998  16.998    16.998
-    never pinged      0
-    Left out: 2 pairs with no route or no prediction.
-
-    Worst predictions
-    from  to  predicted ms  actual ms
-    a     b         33.002     50.000
-
-    Triples that no geometry could fit: 0
-
-    """
-}
-
-test "a route's own loss outlasts a loss for every route on the next line" with scenarios {
-  input = """
-    node a 0 50
-    node b 50 0
-    loss 100% a b
-    loss 0%
-    """
-  expect report_of(input, "--duration 10s") == """
-    2 nodes sent 20 pings in 10s.
-    Replies: 0 counted, 0 ignored as repeated or late.
-
-    Published coordinates
-    #  node  x ms  y ms  z ms  height ms  confidence  replies  updates
-    0  a      0.0   0.0   0.0        0.0        0.00        0        0
-    1  b      0.0   0.0   0.0        0.0        0.00        0        0
-
-    Recommended mirrors
-    node  mirror  predicted ms  actual ms
-    a     (none)
-    b     (none)
-
-    Prediction errors
-    pairs         count  median ms  90% ms  worst ms
-    pinged            0
-    never pinged      0
-    Left out: 1 pair with no route or no prediction.
-
-    Triples that no geometry could fit: 0
-
-    """
-}
-
-test "a route's own duplicates win at the same time, and are replaced at a later one"
-    with scenarios {
-  input = """
-    node a 0 50
-    node b 50 0
-    at 5s duplicate 100% a b
-    at 5s duplicate 0%
-    at 8s duplicate 0%
-    """
-  expect report_of(input, "--duration 10s") == """
-    2 nodes sent 20 pings in 10s.
-    Replies: 20 counted, 18 ignored as repeated or late.
-
-    Published coordinates
-    #  node  x ms  y ms  z ms  height ms  confidence  replies  updates
-    0  a      3.1   2.4   9.3       11.4        0.53       10        4
-    1  b     -7.6  -5.4  -7.3        9.9        0.55       10        4
-
-    Recommended mirrors
-    node  mirror  predicted ms  actual ms
-    a     b             42.517     50.000
-    b     a             42.517     50.000
-
-    Prediction errors
-    pairs         count  median ms  90% ms  worst ms
-    pinged            1      7.483   7.483     7.483
-    never pinged      0
-
-    Worst predictions
-    from  to  predicted ms  actual ms
-    a     b         42.517     50.000
-
-    Triples that no geometry could fit: 0
-
-    """
-}
-
-test "swapping a route's rate with one for every route doesn't change the report" with scenarios {
-  kind = each("loss", "duplicate")
-  (own_time, general_time) = each(("", ""), ("", "at 0s"), ("at 0s", ""), ("at 4s", "at 4000ms"))
-  (own_rate, general_rate) = each((100, 0), (0, 100), (60, 20))
-  own = "{own_time} {kind} {own_rate}% b a\n"
-  general = "{general_time} {kind} {general_rate}%\n"
-  between = "at 7s {kind} 5%\n{own_time} route a c 25\n"
-  expect report_of(triangle + own + between + general, "--duration 10s")
-    == report_of(triangle + general + between + own, "--duration 10s")
 }
 
 test "--probe 0 adds no section" with scenarios {
@@ -1579,78 +1364,4 @@ test "a line with an unknown first word is reported, and not an earlier one" wit
   message = "expected `node`, `mirrors`, or a change such as `at 10m loss 5%`"
   expect run_tool("-", input)
     == CommandResult { exit_code: 1, stderr: "roundtrips: line {line}: {message}\n" }
-}
-
-test "a lone node's report comes at once, however long the run" with scenarios {
-  input = """
-    node a 0
-    """
-  options = "--duration 1000y"
-  expect report_of(input, options) == """
-    1 node sent 0 pings in 8760000h0m0s.
-    Replies: 0 counted, 0 ignored as repeated or late.
-
-    Published coordinates
-    #  node  x ms  y ms  z ms  height ms  confidence  replies  updates
-    0  a      0.0   0.0   0.0        0.0        0.00        0        0
-
-    Recommended mirrors
-    node  mirror  predicted ms  actual ms
-    a     (none)
-
-    Prediction errors
-    pairs         count  median ms  90% ms  worst ms
-    pinged            0
-    never pinged      0
-
-    Triples that no geometry could fit: 0
-
-    """
-}
-
-test "with no route before the end, the report comes at once, whatever the interval"
-    with scenarios {
-  input = """
-    node a 0 -
-    node b - 0
-    at 5m restart a
-    at 1h route a b -
-    at 1000y route a b 10
-    """
-  options = "--duration 1000y --interval 1us --probe 1"
-  expect report_of(input, options) == """
-    2 nodes sent 0 pings in 8760000h0m0s.
-    Replies: 0 counted, 0 ignored as repeated or late.
-    The run ended before 1 change in the scenario.
-
-    Published coordinates
-    #  node  x ms  y ms  z ms  height ms  confidence  replies  updates
-    0  a      0.0   0.0   0.0        0.0        0.00        0        0
-    1  b      0.0   0.0   0.0        0.0        0.00        0        0
-
-    Recommended mirrors
-    node  mirror  predicted ms  actual ms
-    a     (none)
-    b     (none)
-
-    Chosen mirrors
-    node  mirror  measured ms  probes
-    a     (none)            -       0
-    b     (none)            -       0
-    Probes: 0 sent, 0 answered.
-
-    Extra delay over the nearest mirror
-    pick         nearest  further  failed  mean ms  90% ms  worst ms
-    recommended        0        0       0
-    chosen             0        0       0
-
-    Prediction errors
-    pairs         count  median ms  90% ms  worst ms
-    pinged            0
-    never pinged      0
-    Left out: 1 pair with no route or no prediction.
-
-    Triples that no geometry could fit: 0
-
-    """
 }

@@ -38,6 +38,15 @@ pub fn pair(milliseconds: Int) -> Text { "node a 0 {milliseconds}\nnode b {milli
 // The route from a to c is slower than the detour through b.
 pub const triangle = "node a 0 10 50\nnode b 10 0 20.5\nnode c 50 20.5 0\n"
 
+// Three nodes whose only routes are to a hub.
+pub const star = """
+  node hub 0 80 80 80
+  node a 80 0 - -
+  node b 80 - 0 -
+  node c 80 - - 0
+
+  """
+
 // A table that fits exactly: 30 nodes on a grid of 20ms squares, with access delays of up to 12ms.
 pub fn grid() -> Text {
   table_text(30, (a, b) => {
