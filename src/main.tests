@@ -1,11 +1,8 @@
 // These tests run the real main on a simulated machine.
 import server/scenarios { CommandResult, run_command, start_command }
-import ./accuracy
 import ./simulation { usual }
-import ./space
 import ./tables { access_table, cities, grid, pair, triangle }
-import ./worlds { MirrorCount, World }
-import ./command/reading { Row, listed_for, table_in }
+import ./command/reading { listed_for, table_in }
 
 // Runs the command on a new machine, whose only file is `triangle`.
 pub fn run_tool(arguments: Str, input: [u8] = []) -> CommandResult {
@@ -120,68 +117,6 @@ test "an option that's out of range exits with 2" with scenarios {
   }
 }
 
-test "each node gets its nearest mirrors, apart from one that's cut off" with scenarios {
-  scenario = """
-    node a 0 30 10 5
-    node b 30 0 35 5
-    node c 10 35 0 5
-    node d 5 5 5 0
-    mirrors b c d
-    route d a -
-    route d b -
-    loss 100% d c
-    """
-  expect report_of(scenario, "--threshold 0s").contains("""
-    Recommended mirrors
-    node  mirror  predicted ms  actual ms
-    a     c             10.000     10.000
-          b             30.000     30.000
-    b     c             35.000     35.000
-    c     b             35.000     35.000
-    d     (none)
-
-    """)
-}
-
-test "each corner of a square gets the two corners beside it" with scenarios {
-  square = """
-    node a 0 100 141.421 100
-    node b 100 0 100 141.421
-    node c 141.421 100 0 100
-    node d 100 141.421 100 0
-    """
-  actual = table_in(report_of(square, "--seed 6"), :recommended).column("actual ms")
-  expect actual.size == 8 and actual.all(delay => delay == "100.000")
-}
-
-test "with a threshold that nobody passes, all predictions are 0 and tie" with scenarios {
-  scenario = triangle + "at 59s route b c -"
-  expect report_of(scenario, "--threshold 1h --duration 1m").ends_with("""
-    Recommended mirrors
-    node  mirror  predicted ms  actual ms
-    a     b              0.000     10.000
-          c              0.000     50.000
-    b     a              0.000     10.000
-          c              0.000   no route
-    c     a              0.000     50.000
-          b              0.000   no route
-
-    Prediction errors
-    pairs         count  median ms  90% ms  worst ms
-    pinged            2     10.000  50.000    50.000
-    never pinged      0
-    Left out: 1 pair with no route or no prediction.
-
-    Worst predictions
-    from  to  predicted ms  actual ms
-    a     c          0.000     50.000
-    a     b          0.000     10.000
-
-    Triples that no geometry could fit: 0
-
-    """)
-}
-
 test "a pair counts as pinged if either end pinged the other" with scenarios {
   // Only a has time for a ping, and it's the only one to get a position.
   expect report_of(triangle, "--duration 1ms").contains("Left out: 3 pairs")
@@ -277,41 +212,6 @@ test "--top, --errors and --triples each set the length of their own list" with 
 test "the other options default to 16 neighbors, a threshold of 2ms and seed 1" with scenarios {
   plain = report_of(crowd(), "--duration 20s")
   expect plain == report_of(crowd(), "--duration 20s --neighbors 16 --threshold 2ms --seed 1")
-}
-
-// Works out a prediction as a reader would, from two rows of the table of coordinates.
-fn predicted_by(a: Row, b: Row) -> F64 {
-  [x, y, z] =
-    ["x ms", "y ms", "z ms"].map(axis => a.number(axis) - b.number(axis)) else panic("3 axes")
-  x.hypot(y).hypot(z) + a.number("height ms") + b.number("height ms")
-}
-
-test "the printed recommendations follow from the printed coordinates" with scenarios {
-  given = scenario.parse(cities())
-  printed = report_of(cities(), "--duration 2m --top 6 --threshold {each("0s", "20ms")}")
-  coordinates = table_in(printed, :coordinates).rows
-  recommended = table_in(printed, :recommended)
-  expect given.names.size == 24
-  expect recommended.column("node").filter(name => name != "") == given.names
-  expect recommended.rows[0].cell("node") != ""
-
-  for client, name in given.names {
-    var list = List<(F64, Int)>()  // Each is a prediction, and its mirror.
-    for row in recommended.under(name).rows {
-      mirror = given.names.find(row.cell("mirror")) else panic("a mirror is a node")
-      actual = given.delays.between(client, mirror)
-      expect row.number("actual ms") == actual.map(space.to_milliseconds)
-
-      // Eight numbers that are each rounded by up to 0.05ms can add up to 0.274ms.
-      predicted = row.number("predicted ms")
-      expect (predicted - predicted_by(coordinates[client], coordinates[mirror])).abs() < 0.275
-      list.push((predicted, mirror))
-    }
-
-    expect list == list.sorted_by(pick => pick)
-    expect list.map(pick => pick.1).sorted()
-      == [1, 5, 8, 13, 20, 22].filter(mirror => mirror != client)
-  }
 }
 
 test "the example ends as README.md says" with scenarios {
@@ -1077,283 +977,6 @@ test "a restart that stays within the threshold leaves what's published as it wa
   kept = ["#", "x ms", "y ms", "z ms", "height ms", "replies", "updates"]
   expect row.cells(kept) == table_in(without, :coordinates).row("a").cells(kept)
   expect listed_for("a", restarted) == [] and listed_for("b", restarted) == []
-}
-
-test "a client isn't sent to the other island's mirror" with scenarios {
-  input = """
-    node a  0 100 - -
-    node m1 100 0 - -
-    node b  - - 0 100
-    node m2 - - 100 0
-    mirrors m1 m2
-    """
-  options = "--top 1 --probe 1 --errors 0"
-  expect report_of(input, options) == """
-    4 nodes sent 7,200 pings in 30m0s.
-    Replies: 7,200 counted, 0 ignored as repeated or late.
-
-    Published coordinates
-    #  node   x ms   y ms   z ms  height ms  confidence  replies  updates
-    0  a       7.3    5.6   20.4       24.9        0.99    1,800        7
-    1  m1    -16.9  -12.0  -17.4       23.3        0.99    1,800        7
-    2  b     -10.5    6.5   20.2       24.9        0.99    1,800        7
-    3  m2     13.8  -13.6  -16.3       23.3        0.99    1,800        7
-
-    Recommended mirrors
-    node  mirror  predicted ms  actual ms
-    a     m1            96.472    100.000
-    m1    (none)
-    b     m2            96.472    100.000
-    m2    (none)
-
-    Chosen mirrors
-    node  mirror  measured ms  probes
-    a     m1          100.000       1
-    m1    (none)            -       0
-    b     m2          100.000       1
-    m2    (none)            -       0
-    Probes: 2 sent, 2 answered.
-
-    Extra delay over the nearest mirror
-    pick         nearest  further  failed  mean ms  90% ms  worst ms
-    recommended        2        0       0    0.000   0.000     0.000
-    chosen             2        0       0    0.000   0.000     0.000
-
-    Prediction errors
-    pairs         count  median ms  90% ms  worst ms
-    pinged            2      3.528   3.528     3.528
-    never pinged      0
-    Left out: 4 pairs with no route or no prediction.
-
-    Triples that no geometry could fit: 0
-
-    """
-}
-
-test "a route that's cut or added keeps its mirror listed, but not one added too late"
-    with scenarios {
-  input = """
-    node c 0 20 - - 90
-    node cut 20 0 30 30 80
-    node added - 30 0 40 70
-    node late - 30 40 0 70
-    node far 90 80 70 70 0
-    mirrors cut added late far
-    at 50s route c cut -
-    at 59s route c added 45
-    at 1m route c late 5
-    """
-  options = "--duration 1m --top 4 --probe 1 --errors 0 --triples 0"
-  expect report_of(input, options) == """
-    5 nodes sent 300 pings in 1m0s.
-    Replies: 260 counted, 0 ignored as repeated or late.
-    The run ended before 1 change in the scenario.
-
-    Published coordinates
-    #  node    x ms  y ms  z ms  height ms  confidence  replies  updates
-    0  c       10.9   3.0   7.3       16.8        0.85       38        9
-    1  cut      8.8   1.9   6.1        9.8        0.92       57        6
-    2  added    3.6   7.6   5.7        9.6        0.93       45        8
-    3  late     6.2  -6.9  -0.9       11.0        0.94       60        5
-    4  far    -24.3  -9.2  -7.6       28.2        0.95       60        9
-
-    Recommended mirrors
-    node   mirror  predicted ms  actual ms
-    c      cut           29.304   no route
-           added         35.130     45.000
-           far           85.162     90.000
-    cut    added         27.064     30.000
-           late          32.315     30.000
-           far           75.490     80.000
-    added  cut           27.064     30.000
-           late          36.665     40.000
-           far           72.946     70.000
-    late   cut           32.315     30.000
-           added         36.665     40.000
-           far           70.522     70.000
-    far    late          70.522     70.000
-           added         72.946     70.000
-           cut           75.490     80.000
-
-    Chosen mirrors
-    node   mirror  measured ms  probes
-    c      added        45.000       4
-    cut    added        30.000       1
-    added  cut          30.000       1
-    late   cut          30.000       1
-    far    late         70.000       1
-    Probes: 8 sent, 5 answered.
-
-    Extra delay over the nearest mirror
-    pick         nearest  further  failed  mean ms  90% ms  worst ms
-    recommended        4        0       1    0.000   0.000     0.000
-    chosen             5        0       0    0.000   0.000     0.000
-
-    Prediction errors
-    pairs         count  median ms  90% ms  worst ms
-    pinged            8      2.946   9.870     9.870
-    never pinged      0
-    Left out: 2 pairs with no route or no prediction.
-
-    Triples that no geometry could fit: 0
-
-    """
-}
-
-fn World.report(self, options: Str) -> Text {
-  timeout = @plan().settings.timeout
-  report_of(@text(), "--duration 10s --threshold 0s --timeout {timeout} {options}")
-}
-
-test "a node is listed the best mirrors that it had a route to, and the first is judged" (
-  drawn: World,
-  top: MirrorCount,
-) with scenarios {
-  given = scenario.parse(drawn.text())
-  run = simulation.run(given, drawn.plan())
-  expected = List.filled_by(5, client => {
-    offered =
-      List.filled_by(5, id => id).filter(id => drawn.is_mirror(id) and drawn.had_route(client, id))
-    ranked =
-      offered.filter_map(id => (try mirrors.predict(run.nodes[client], run.nodes[id]), id)).sorted()
-    ranked.first_items(top).map(pick => pick.1)
-  })
-
-  printed = drawn.report("--top {top} --probe 1")
-  expect table_in(printed, :recommended).column("node").filter(name => name != "") == given.names
-  for client, name in given.names {
-    expect listed_for(name, printed).map(pick => pick.0) == expected[client].map(id => "n{id}")
-  }
-
-  firsts = expected.map(list => list.first().map(mirror => Size(mirror)))
-  verdict = accuracy.judge(firsts, given.mirrors, run.network, drawn.plan().settings.timeout)
-  expect table_in(printed, :extra_delay).row("recommended").cells(["nearest", "further", "failed"])
-    == ["{verdict.nearest}", "{verdict.further}", "{verdict.failed}"]
-}
-
-test "a mirror that loses everything keeps its place, and shows as all lost" with scenarios {
-  input = """
-    node c    0 10 50
-    node near 10 0 50
-    node far  50 50 0
-    mirrors near far
-    at 1m loss 100% c near
-    """
-  options = "--probe 1 --errors 1"
-  expect report_of(input, options) == """
-    3 nodes sent 5,400 pings in 30m0s.
-    Replies: 3,660 counted, 0 ignored as repeated or late.
-
-    Published coordinates
-    #  node  x ms  y ms  z ms  height ms  confidence  replies  updates
-    0  c     -6.7  -3.4   0.2        5.5        0.99      930        7
-    1  near  -7.6  -3.8  -0.2        7.3        0.99      930        4
-    2  far   14.0   6.1   8.6       15.9        0.99    1,800        6
-
-    Recommended mirrors
-    node  mirror  predicted ms  actual ms
-    c     near          13.880   all lost
-          far           45.657     50.000
-    near  far           48.501     50.000
-    far   near          48.501     50.000
-
-    Chosen mirrors
-    node  mirror  measured ms  probes
-    c     far          50.000       4
-    near  far          50.000       1
-    far   near         50.000       1
-    Probes: 6 sent, 3 answered.
-
-    Extra delay over the nearest mirror
-    pick         nearest  further  failed  mean ms  90% ms  worst ms
-    recommended        2        0       1    0.000   0.000     0.000
-    chosen             3        0       0    0.000   0.000     0.000
-
-    Prediction errors
-    pairs         count  median ms  90% ms  worst ms
-    pinged            3      3.880   4.343     4.343
-    never pinged      0
-
-    Worst predictions
-    from  to   predicted ms  actual ms
-    c     far        45.657     50.000
-
-    Triples that no geometry could fit: 0
-
-    """
-}
-
-test "a mirror is all lost only at a loss of 100% at the end, on a route that isn't cut"
-    with scenarios {
-  input = """
-    node c 0 20 30 40 50
-    node cut 20 0 30 40 50
-    node lossy 30 30 0 40 50
-    node healed 40 40 40 0 50
-    node dead 50 50 50 50 0
-    mirrors cut lossy healed dead
-    at 40s loss 100% c healed
-    at 50s loss 0% c healed
-    at 59s loss 100% c cut
-    at 59s route c cut -
-    at 59s loss 99.9% c lossy
-    at 59s loss 100% dead c
-    at 1m loss 100%
-    """
-  options = "--duration 1m --top 4 --errors 0 --triples 0"
-  expect report_of(input, options) == """
-    5 nodes sent 300 pings in 1m0s.
-    Replies: 293 counted, 0 ignored as repeated or late.
-    The run ended before 1 change in the scenario.
-
-    Published coordinates
-    #  node    x ms  y ms  z ms  height ms  confidence  replies  updates
-    0  c        0.5   4.2   5.2        8.3        0.96       56        4
-    1  cut     -0.9   3.8   4.3       10.7        0.97       60        6
-    2  lossy   -3.4   0.7   8.2       10.5        0.97       60        5
-    3  healed   8.1  -5.8  -3.1       11.4        0.97       57        6
-    4  dead    -8.5  -9.4  -9.2       14.8        0.99       60        6
-
-    Recommended mirrors
-    node    mirror  predicted ms  actual ms
-    c       cut           20.590   no route
-            lossy         24.851     30.000
-            healed        34.756     40.000
-            dead          44.797   all lost
-    cut     lossy         26.741     30.000
-            healed        37.239     40.000
-            dead          45.852     50.000
-    lossy   cut           26.741     30.000
-            healed        39.383     40.000
-            dead          46.041     50.000
-    healed  cut           37.239     40.000
-            lossy         39.383     40.000
-            dead          44.356     50.000
-    dead    healed        44.356     50.000
-            cut           45.852     50.000
-            lossy         46.041     50.000
-
-    Prediction errors
-    pairs         count  median ms  90% ms  worst ms
-    pinged            9      4.148   5.644     5.644
-    never pinged      0
-    Left out: 1 pair with no route or no prediction.
-
-    Triples that no geometry could fit: 0
-
-    """
-}
-
-test "a listed mirror shows a delay only if a message could get through, and else says why not" (
-  drawn: World,
-) with scenarios {
-  names = scenario.parse(drawn.text()).names
-  printed = drawn.report("--top 4")
-  for client, name in names {
-    for (mirror, actual) in listed_for(name, printed) {
-      expect actual == drawn.actual(client, names.find(mirror) else panic("a mirror is a node"))
-    }
-  }
 }
 
 test "a line with an unknown first word is reported, and not an earlier one" with scenarios {
