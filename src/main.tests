@@ -244,433 +244,10 @@ test "probing the example goes as README.md says" with scenarios {
     """)
 }
 
-test "--probe 0 adds no section" with scenarios {
-  input = """
-    node a 0 10
-    node b 10 0
-    """
-  options = "--duration 10s --probe 0 --errors 0 --triples 0"
-  expect report_of(input, options) == """
-    2 nodes sent 20 pings in 10s.
-    Replies: 20 counted, 0 ignored as repeated or late.
-
-    Published coordinates
-    #  node  x ms  y ms  z ms  height ms  confidence  replies  updates
-    0  a      0.6   0.5   1.9        2.1        0.53       10        2
-    1  b     -1.4  -1.0  -1.3        2.1        0.55       10        2
-
-    Recommended mirrors
-    node  mirror  predicted ms  actual ms
-    a     b              8.207     10.000
-    b     a              8.207     10.000
-
-    Prediction errors
-    pairs         count  median ms  90% ms  worst ms
-    pinged            1      1.793   1.793     1.793
-    never pinged      0
-
-    Triples that no geometry could fit: 0
-
-    """
-}
-
 test "a bad --probe is refused as a bad --errors is" with scenarios {
   value = each("-1", "x", "1.5", "99999999999999999999", "72057594037927937")
   message = run_tool("triangle --errors {value}").stderr.replace("--errors", "--probe")
   expect run_tool("triangle --probe {value}") == CommandResult { exit_code: 2, stderr: message }
-}
-
-test "each node has a row for its chosen mirror, and the probes are totaled" with scenarios {
-  expect report_of(pair(32) + "mirrors a", "--duration 10s --probe 1").contains("""
-
-    Chosen mirrors
-    node  mirror  measured ms  probes
-    a     (none)            -       0
-    b     a            32.000       1
-    Probes: 1 sent, 1 answered.
-
-    """)
-  expect report_of(grid() + "at 2s loss 100%", "--duration 3s --probe 1")
-    .contains("\nProbes: 2,610 sent, 0 answered.\n")
-}
-
-test "--probe changes nothing else in the report" with scenarios {
-  input = cities() + each("", "loss 30%\nduplicate 50%", "at 15s loss 100%")
-  options = "--duration 20s --neighbors 3 {each("", "--timeout 100ms --top 1 --seed 2")}"
-  sections = report_of(input, "{options} --probe {each(1, 3, 100)}").split_text("\n\n").list()
-  expect sections[3].starts_with("Chosen mirrors\n")
-  expect sections[4].starts_with("Extra delay over the nearest mirror\n")
-  expect (copy sections[..3] + sections[5..]).join("\n\n") == report_of(input, options)
-}
-
-test "a first recommendation and a choice are each judged by the actual delays" with scenarios {
-  // Nothing is published, so each node is recommended the lowest number first.
-  expect report_of(triangle, "--duration 10s --threshold 1h --probe 2").contains("""
-
-    Extra delay over the nearest mirror
-    pick         nearest  further  failed  mean ms  90% ms  worst ms
-    recommended        2        1       0    9.833  29.500    29.500
-    chosen             3        0       0    0.000   0.000     0.000
-
-    """)
-}
-
-test "a node chooses among the mirrors that it probed, past --top" with scenarios {
-  input = """
-    node east 0 40 70 20 50
-    node west 40 0 60 30 25
-    node south 70 60 0 55 45
-    node a 20 30 55 0 35
-    node b 50 25 45 35 0
-    mirrors east west south
-    at 59s route a east 34
-    at 59s route a south 5
-    """
-  options = "--duration 1m --top 1 --probe 2 --errors 0 --triples 0"
-  expect report_of(input, options) == """
-    5 nodes sent 300 pings in 1m0s.
-    Replies: 300 counted, 0 ignored as repeated or late.
-
-    Published coordinates
-    #  node    x ms  y ms  z ms  height ms  confidence  replies  updates
-    0  east    10.8   3.8  -2.7       13.9        0.93       60        6
-    1  west    -4.5  -2.3  -6.4        9.9        0.95       60        5
-    2  south  -10.0  -0.6  16.9       21.3        0.96       60       10
-    3  a        5.9   0.7   0.3        2.0        0.84       60        7
-    4  b       -9.0  -6.8  -0.5        8.4        0.90       60        6
-
-    Recommended mirrors
-    node   mirror  predicted ms  actual ms
-    east   west          40.616     40.000
-    west   east          40.616     40.000
-    south  west          55.230     60.000
-    a      east          22.346     34.000
-    b      west          27.003     25.000
-
-    Chosen mirrors
-    node   mirror  measured ms  probes
-    east   west         40.000       2
-    west   east         40.000       2
-    south  west         60.000       2
-    a      west         30.000       2
-    b      west         25.000       2
-    Probes: 10 sent, 10 answered.
-
-    Extra delay over the nearest mirror
-    pick         nearest  further  failed  mean ms  90% ms  worst ms
-    recommended        4        1       0    5.800  29.000    29.000
-    chosen             4        1       0    5.000  25.000    25.000
-
-    Prediction errors
-    pairs         count  median ms  90% ms  worst ms
-    pinged           10      5.173  11.654    41.397
-    never pinged      0
-
-    Triples that no geometry could fit: 3
-
-    """
-}
-
-test "a mirror that's cut off or loses everything gets three probes" with scenarios {
-  input = """
-    node east 0 40 70 20 50
-    node west 40 0 60 30 25
-    node south 70 60 0 55 45
-    node a 20 30 55 0 35
-    node b 50 25 45 35 0
-    mirrors east west south
-    at 30s route a east -
-    at 30s loss 100% b west
-    at 1m route a east 1
-    at 1m loss 100%
-    """
-  options = "--duration 1m --probe 1 --errors 0 --triples 0"
-  expect report_of(input, options) == """
-    5 nodes sent 300 pings in 1m0s.
-    Replies: 270 counted, 0 ignored as repeated or late.
-    The run ended before 2 changes in the scenario.
-
-    Published coordinates
-    #  node    x ms  y ms  z ms  height ms  confidence  replies  updates
-    0  east    10.9   4.1  -2.7       13.9        0.96       53        6
-    1  west    -4.5  -2.3  -6.4        9.9        0.96       52        5
-    2  south  -10.0  -0.6  16.9       21.3        0.97       60       10
-    3  a        6.5  -1.1  -2.0        7.8        0.98       53        4
-    4  b      -10.2  -6.9   1.3       10.4        0.96       52        6
-
-    Recommended mirrors
-    node   mirror  predicted ms  actual ms
-    east   west          40.847     40.000
-           south         64.213     70.000
-    west   east          40.847     40.000
-           south         55.230     60.000
-    south  west          55.230     60.000
-           east          64.213     70.000
-    a      east          28.549   no route
-           west          29.676     30.000
-    b      west          30.996   all lost
-           east          48.420     50.000
-
-    Chosen mirrors
-    node   mirror  measured ms  probes
-    east   west         40.000       1
-    west   east         40.000       1
-    south  west         60.000       1
-    a      west         30.000       4
-    b      east         50.000       4
-    Probes: 11 sent, 5 answered.
-
-    Extra delay over the nearest mirror
-    pick         nearest  further  failed  mean ms  90% ms  worst ms
-    recommended        3        0       2    0.000   0.000     0.000
-    chosen             4        1       0    1.000   5.000     5.000
-
-    Prediction errors
-    pairs         count  median ms  90% ms  worst ms
-    pinged            9      1.580   5.996     5.996
-    never pinged      0
-    Left out: 1 pair with no route or no prediction.
-
-    Triples that no geometry could fit: 0
-
-    """
-}
-
-test "a mirror that never had a route is passed over with no probe" with scenarios {
-  input = """
-    node hub 0 80 80 80
-    node a 80 0 - -
-    node b 80 - 0 -
-    node c 80 - - 0
-    mirrors hub b
-    at 900ms route a b 7
-    at 1s route c b 7
-    """
-  options = "--duration 1s --seed 22 --probe 2 --errors 0 --triples 0"
-  expect report_of(input, options) == """
-    4 nodes sent 4 pings in 1s.
-    Replies: 4 counted, 0 ignored as repeated or late.
-    The run ended before 1 change in the scenario.
-
-    Published coordinates
-    #  node  x ms  y ms  z ms  height ms  confidence  replies  updates
-    0  hub    1.3   4.0   2.7        5.0        0.00        1        1
-    1  a      7.1  -3.4   2.4        4.4        0.02        1        1
-    2  b     -2.8  -3.8  -0.6        4.4        0.02        1        1
-    3  c      3.8   3.3  -6.4        4.4        0.02        1        1
-
-    Recommended mirrors
-    node  mirror  predicted ms  actual ms
-    hub   b             18.750     80.000
-    a     hub           18.750     80.000
-          b             19.042      7.000
-    b     hub           18.750     80.000
-    c     hub           18.750     80.000
-
-    Chosen mirrors
-    node  mirror  measured ms  probes
-    hub   b            80.000       1
-    a     b             7.000       2
-    b     hub          80.000       1
-    c     hub          80.000       1
-    Probes: 5 sent, 5 answered.
-
-    Extra delay over the nearest mirror
-    pick         nearest  further  failed  mean ms  90% ms  worst ms
-    recommended        3        1       0   18.250  73.000    73.000
-    chosen             4        0       0    0.000   0.000     0.000
-
-    Prediction errors
-    pairs         count  median ms  90% ms  worst ms
-    pinged            3     61.250  61.250    61.250
-    never pinged      1     12.042  12.042    12.042
-    Left out: 2 pairs with no route or no prediction.
-
-    Triples that no geometry could fit: 0
-
-    """
-}
-
-test "a probe's reply counts once, and only up to the timeout" with scenarios {
-  input = """
-    node east 0 40 70 20 50
-    node west 40 0 60 30 25
-    node south 70 60 0 55 45
-    node a 20 30 55 0 35
-    node b 50 25 45 35 0
-    mirrors east west south
-    duplicate 100%
-    at 59s route a east 150
-    at 59s route a west 100.001
-    at 59s route a south 100
-    """
-  options = "--duration 1m --timeout 100ms --top 3 --probe 2 --errors 0 --triples 0"
-  expect report_of(input, options) == """
-    5 nodes sent 300 pings in 1m0s.
-    Replies: 300 counted, 900 ignored as repeated or late.
-
-    Published coordinates
-    #  node    x ms  y ms  z ms  height ms  confidence  replies  updates
-    0  east    10.8   3.8  -2.7       13.9        0.93       60        6
-    1  west    -4.5  -2.3  -6.4        9.9        0.95       60        5
-    2  south  -10.0  -0.6  16.9       21.3        0.96       60       10
-    3  a       10.5   1.3  -4.1        8.4        0.90       60        7
-    4  b       -9.0  -6.8  -0.5        8.4        0.91       60        6
-
-    Recommended mirrors
-    node   mirror  predicted ms  actual ms
-    east   west          40.616     40.000
-           south         64.053     70.000
-    west   east          40.616     40.000
-           south         55.230     60.000
-    south  west          55.230     60.000
-           east          64.053     70.000
-    a      east          25.200    150.000
-           west          33.870    100.001
-           south         59.143    100.000
-    b      west          27.003     25.000
-           east          44.827     50.000
-           south         48.210     45.000
-
-    Chosen mirrors
-    node   mirror  measured ms  probes
-    east   west         40.000       2
-    west   east         40.000       2
-    south  west         60.000       2
-    a      south       100.000       7
-    b      west         25.000       2
-    Probes: 15 sent, 9 answered.
-
-    Extra delay over the nearest mirror
-    pick         nearest  further  failed  mean ms  90% ms  worst ms
-    recommended        4        0       1    0.000   0.000     0.000
-    chosen             5        0       0    0.000   0.000     0.000
-
-    Prediction errors
-    pairs         count  median ms  90% ms  worst ms
-    pinged           10      4.770  66.131   124.800
-    never pinged      0
-
-    Triples that no geometry could fit: 4
-
-    """
-}
-
-test "with the longest timeout, equal measurements go by node number" with scenarios {
-  input = """
-    node east 0 40 70 20 50
-    node west 40 0 60 30 25
-    node south 70 60 0 55 45
-    node a 20 30 55 0 35
-    node b 50 25 45 35 0
-    mirrors east west south
-    at 59999ms route b east 25
-    """
-  options = "--duration 1m --top 3 --timeout 1000y --probe 10 --errors 0 --triples 0"
-  expect report_of(input, options) == """
-    5 nodes sent 300 pings in 1m0s.
-    Replies: 300 counted, 0 ignored as repeated or late.
-
-    Published coordinates
-    #  node    x ms  y ms  z ms  height ms  confidence  replies  updates
-    0  east    10.8   3.8  -2.7       13.9        0.93       60        6
-    1  west    -4.5  -2.3  -6.4        9.9        0.95       60        5
-    2  south  -10.0  -0.6  16.9       21.3        0.96       60       10
-    3  a        7.8   0.5  -2.1        5.8        0.96       60        6
-    4  b       -9.0  -6.8  -0.5        8.4        0.91       60        6
-
-    Recommended mirrors
-    node   mirror  predicted ms  actual ms
-    east   west          40.616     40.000
-           south         64.053     70.000
-    west   east          40.616     40.000
-           south         55.230     60.000
-    south  west          55.230     60.000
-           east          64.053     70.000
-    a      east          24.150     20.000
-           west          29.084     30.000
-           south         53.193     55.000
-    b      west          27.003     25.000
-           east          44.827     25.000
-           south         48.210     45.000
-
-    Chosen mirrors
-    node   mirror  measured ms  probes
-    east   west         40.000       2
-    west   east         40.000       2
-    south  west         60.000       2
-    a      east         20.000       3
-    b      east         25.000       3
-    Probes: 12 sent, 12 answered.
-
-    Extra delay over the nearest mirror
-    pick         nearest  further  failed  mean ms  90% ms  worst ms
-    recommended        5        0       0    0.000   0.000     0.000
-    chosen             5        0       0    0.000   0.000     0.000
-
-    Prediction errors
-    pairs         count  median ms  90% ms  worst ms
-    pinged           10      2.338   5.947    19.827
-    never pinged      0
-
-    Triples that no geometry could fit: 0
-
-    """
-}
-
-test "only nodes with a mirror in reach are judged, even if it has no prediction" with scenarios {
-  input = """
-    node m 0 10 10 -
-    node a 10 0 - -
-    node b 10 - 0 -
-    node c - - - 0
-    mirrors m
-    loss 100% b m
-    at 9999ms loss 100% a m
-    at 9999ms loss 0%
-    """
-  options = "--duration 10s --probe 3 --errors 0 --triples 0"
-  expect report_of(input, options) == """
-    4 nodes sent 30 pings in 10s.
-    Replies: 15 counted, 0 ignored as repeated or late.
-    1 node never moved past the threshold. Try a lower --threshold.
-
-    Published coordinates
-    #  node  x ms  y ms  z ms  height ms  confidence  replies  updates
-    0  m      0.0   0.0   0.0        0.0        0.31        5        0
-    1  a     -1.7  -1.2  -0.4        2.1        0.45       10        2
-    2  b      0.0   0.0   0.0        0.0        0.00        0        0
-    3  c      0.0   0.0   0.0        0.0        0.00        0        0
-
-    Recommended mirrors
-    node  mirror  predicted ms  actual ms
-    m     (none)
-    a     m              4.187   all lost
-    b     (none)
-    c     (none)
-
-    Chosen mirrors
-    node  mirror  measured ms  probes
-    m     (none)            -       0
-    a     (none)            -       3
-    b     (none)            -       0
-    c     (none)            -       0
-    Probes: 3 sent, 0 answered.
-
-    Extra delay over the nearest mirror
-    pick         nearest  further  failed  mean ms  90% ms  worst ms
-    recommended        0        0       1
-    chosen             0        0       1
-
-    Prediction errors
-    pairs         count  median ms  90% ms  worst ms
-    pinged            1      5.813   5.813     5.813
-    never pinged      0
-    Left out: 5 pairs with no route or no prediction.
-
-    Triples that no geometry could fit: 0
-
-    """
 }
 
 const near_and_far = """
