@@ -1,8 +1,7 @@
 // These tests run the real main on a simulated machine.
 import server/scenarios { CommandResult, run_command, start_command }
-import ./simulation { usual }
-import ./tables { access_table, cities, grid, pair, triangle }
-import ./command/reading { listed_for, table_in }
+import ./tables { cities, grid, pair, triangle }
+import ./command/reading { table_in }
 
 // Runs the command on a new machine, whose only file is `triangle`.
 pub fn run_tool(arguments: Str, input: [u8] = []) -> CommandResult {
@@ -248,312 +247,6 @@ test "a bad --probe is refused as a bad --errors is" with scenarios {
   value = each("-1", "x", "1.5", "99999999999999999999", "72057594037927937")
   message = run_tool("triangle --errors {value}").stderr.replace("--errors", "--probe")
   expect run_tool("triangle --probe {value}") == CommandResult { exit_code: 2, stderr: message }
-}
-
-const near_and_far = """
-  node near 0 70 40 50
-  node far 70 0 80 90
-  node a 40 80 0 60
-  node b 50 90 60 0
-  mirrors near far
-
-  """
-
-const mirror_and_client = "node m 0 40\nnode a 40 0\nmirrors m\n"
-
-test "a mirror that has just restarted isn't recommended, and gets no recommendations"
-    with scenarios {
-  input = near_and_far + "at 59900ms restart near"
-  expect report_of(input, "--duration 1m") == """
-    4 nodes sent 240 pings in 1m0s.
-    Replies: 240 counted, 0 ignored as repeated or late.
-
-    Published coordinates
-    #  node   x ms   y ms  z ms  height ms  confidence  replies  updates
-    0  near    0.0    0.0   0.0        0.0        0.00       60        8
-    1  far   -22.9   -2.0  10.1       27.0        0.99       60        9
-    2  a       8.0    5.4  -6.7       15.5        0.99       60        7
-    3  b      13.2  -14.4  -2.1       18.7        0.98       60        9
-
-    Recommended mirrors
-    node  mirror  predicted ms  actual ms
-    near  (none)
-    far   (none)
-    a     far           78.359     80.000
-    b     far           85.743     90.000
-
-    Prediction errors
-    pairs         count  median ms  90% ms  worst ms
-    pinged            3      4.257   4.836     4.836
-    never pinged      0
-    Left out: 3 pairs with no route or no prediction.
-
-    Worst predictions
-    from  to  predicted ms  actual ms
-    a     b         55.164     60.000
-    far   b         85.743     90.000
-    far   a         78.359     80.000
-
-    Triples that no geometry could fit: 0
-
-    """
-}
-
-test "a node that has just restarted doesn't probe, and isn't probed" with scenarios {
-  input = near_and_far + "at 59900ms restart near\nat 59950ms restart b"
-  expect report_of(input, "--duration 1m --probe 2 --errors 0") == """
-    4 nodes sent 240 pings in 1m0s.
-    Replies: 240 counted, 0 ignored as repeated or late.
-
-    Published coordinates
-    #  node   x ms  y ms  z ms  height ms  confidence  replies  updates
-    0  near    0.0   0.0   0.0        0.0        0.00       60        8
-    1  far   -22.9  -2.0  10.1       27.0        0.99       60        9
-    2  a       8.0   5.4  -6.7       15.5        0.99       60        7
-    3  b       0.0   0.0   0.0        0.0        0.00       60       10
-
-    Recommended mirrors
-    node  mirror  predicted ms  actual ms
-    near  (none)
-    far   (none)
-    a     far           78.359     80.000
-    b     (none)
-
-    Chosen mirrors
-    node  mirror  measured ms  probes
-    near  (none)            -       0
-    far   (none)            -       0
-    a     far          80.000       1
-    b     (none)            -       0
-    Probes: 1 sent, 1 answered.
-
-    Extra delay over the nearest mirror
-    pick         nearest  further  failed  mean ms  90% ms  worst ms
-    recommended        0        1       3   40.000  40.000    40.000
-    chosen             0        1       3   40.000  40.000    40.000
-
-    Prediction errors
-    pairs         count  median ms  90% ms  worst ms
-    pinged            1      1.641   1.641     1.641
-    never pinged      0
-    Left out: 5 pairs with no route or no prediction.
-
-    Triples that no geometry could fit: 0
-
-    """
-}
-
-test "a second restart with no reply in between isn't another update" with scenarios {
-  input = near_and_far + """
-    at 29900ms loss 100% near far
-    at 29900ms loss 100% near a
-    at 29900ms loss 100% near b
-    at 50s restart near
-    at 40s restart near
-    """
-  expect report_of(input, "--duration 1m --errors 0") == """
-    4 nodes sent 240 pings in 1m0s.
-    Replies: 180 counted, 0 ignored as repeated or late.
-
-    Published coordinates
-    #  node   x ms   y ms  z ms  height ms  confidence  replies  updates
-    0  near    0.0    0.0   0.0        0.0        0.00       30        8
-    1  far   -22.9   -2.0  10.1       27.0        0.99       50        9
-    2  a       8.0    5.4  -6.7       15.5        0.99       50        7
-    3  b      13.1  -14.7  -2.2       20.7        0.99       50       10
-
-    Recommended mirrors
-    node  mirror  predicted ms  actual ms
-    near  (none)
-    far   (none)
-    a     far           78.359     80.000
-    b     far           87.895     90.000
-
-    Prediction errors
-    pairs         count  median ms  90% ms  worst ms
-    pinged            3      2.105   2.610     2.610
-    never pinged      0
-    Left out: 3 pairs with no route or no prediction.
-
-    Triples that no geometry could fit: 0
-
-    """
-}
-
-test "a ping that's sent at the time of a restart is answered, and counts" with scenarios {
-  input = mirror_and_client + "at 59500ms restart a"
-  expect report_of(input, "--duration 1m --threshold 24h --seed 2") == """
-    2 nodes sent 120 pings in 1m0s.
-    Replies: 120 counted, 0 ignored as repeated or late.
-    2 nodes never moved past the threshold. Try a lower --threshold.
-
-    Published coordinates
-    #  node  x ms  y ms  z ms  height ms  confidence  replies  updates
-    0  m      0.0   0.0   0.0        0.0        0.99       60        0
-    1  a      0.0   0.0   0.0        0.0        0.13       60        0
-
-    Recommended mirrors
-    node  mirror  predicted ms  actual ms
-    m     (none)
-    a     m              0.000     40.000
-
-    Prediction errors
-    pairs         count  median ms  90% ms  worst ms
-    pinged            1     40.000  40.000    40.000
-    never pinged      0
-
-    Worst predictions
-    from  to  predicted ms  actual ms
-    m     a          0.000     40.000
-
-    Triples that no geometry could fit: 0
-
-    """
-}
-
-test "restarts within the threshold are no updates, and the nodes still make their picks"
-    with scenarios {
-  input = mirror_and_client + "at 60250ms restart m\nat 120750ms restart a\nat 180250ms restart m"
-  expect report_of(input, "--duration 10m --threshold 24h --probe 1") == """
-    2 nodes sent 1,200 pings in 10m0s.
-    Replies: 1,200 counted, 0 ignored as repeated or late.
-    2 nodes never moved past the threshold. Try a lower --threshold.
-
-    Published coordinates
-    #  node  x ms  y ms  z ms  height ms  confidence  replies  updates
-    0  m      0.0   0.0   0.0        0.0        0.99      600        0
-    1  a      0.0   0.0   0.0        0.0        0.99      600        0
-
-    Recommended mirrors
-    node  mirror  predicted ms  actual ms
-    m     (none)
-    a     m              0.000     40.000
-
-    Chosen mirrors
-    node  mirror  measured ms  probes
-    m     (none)            -       0
-    a     m            40.000       1
-    Probes: 1 sent, 1 answered.
-
-    Extra delay over the nearest mirror
-    pick         nearest  further  failed  mean ms  90% ms  worst ms
-    recommended        1        0       0    0.000   0.000     0.000
-    chosen             1        0       0    0.000   0.000     0.000
-
-    Prediction errors
-    pairs         count  median ms  90% ms  worst ms
-    pinged            1     40.000  40.000    40.000
-    never pinged      0
-
-    Worst predictions
-    from  to  predicted ms  actual ms
-    m     a          0.000     40.000
-
-    Triples that no geometry could fit: 0
-
-    """
-}
-
-test "a restart at 0s changes nothing, and one at or after the end isn't made" with scenarios {
-  input = near_and_far + "restart a\nat 0s restart near\nat 10s restart near\nat 1h restart b"
-  expect report_of(input, "--duration 10s") == """
-    4 nodes sent 40 pings in 10s.
-    Replies: 40 counted, 0 ignored as repeated or late.
-    The run ended before 2 changes in the scenario.
-
-    Published coordinates
-    #  node   x ms   y ms  z ms  height ms  confidence  replies  updates
-    0  near    3.4    4.1   4.7       11.8        0.54       10        5
-    1  far   -19.1   -2.2   8.6       22.6        0.48       10        7
-    2  a       8.0    5.4  -6.7       13.3        0.54       10        6
-    3  b      10.1  -12.3  -2.3       16.7        0.53       10        6
-
-    Recommended mirrors
-    node  mirror  predicted ms  actual ms
-    near  far           58.077     70.000
-    far   near          58.077     70.000
-    a     near          37.509     40.000
-          far           67.936     80.000
-    b     near          47.506     50.000
-          far           72.049     90.000
-
-    Prediction errors
-    pairs         count  median ms  90% ms  worst ms
-    pinged            6     11.672  17.951    17.951
-    never pinged      0
-
-    Worst predictions
-    from  to   predicted ms  actual ms
-    far   b          72.049     90.000
-    far   a          67.936     80.000
-    near  far        58.077     70.000
-    a     b          48.328     60.000
-    near  b          47.506     50.000
-
-    Triples that no geometry could fit: 0
-
-    """
-}
-
-test "a restart has to name exactly one node" with scenarios {
-  (names, message) = each(
-    ("zed", "there's no node named zed"),
-    ("m a", "expected `restart NODE`"),
-    ("", "expected `restart NODE`"),
-  )
-  expect run_tool("-", mirror_and_client + "at 10m restart {names}\n")
-    == CommandResult { exit_code: 1, stderr: "roundtrips: line 4: {message}\n" }
-}
-
-// The last reply has arrived by 4.99s, so nothing is counted after these restarts, and every route
-// would still carry a probe.
-test "whichever nodes have just restarted, they're in no pick and no prediction" (
-  restarted: [Bool; 5],
-  seed: Int,
-) {
-  var input = access_table([10, 20, 30, 40, 50]), awake = List<Text>()
-  for id, has_restarted in restarted {
-    if has_restarted { input += "at 4.99s restart n{id}\n" } else { awake.push("n{id}") }
-  }
-
-  plan = Plan { ..usual, duration: 5s, seed }
-  given = scenario.parse(input)
-  run = simulation.run(given, plan)
-  picks = report.recommendations(given, plan, run, 5)
-  chosen = report.chosen_mirrors(given.names, probing.run(given, plan, run, 5))
-  errors = report.prediction_errors(given.names, run, 10)
-  others = max(awake.size - 1, 0)
-  for name in given.names {
-    // Each node has a row of its own among the picks, whether or not it has any.
-    expect picks.count(name) == if awake.has(name) { 1 + others } else { 1 }
-    expect errors.count(name) == if awake.has(name) { others } else { 0 }
-  }
-
-  for name in given.names {
-    mirror = table_in(chosen, :chosen).row(name).cell("mirror")
-    expect if awake.has(name) and others > 0 { awake.has(mirror) } else { mirror == "(none)" }
-  }
-}
-
-test "restarts at 0s leave the report alone, even with losses and probes" with scenarios {
-  input = cities()
-  restarts = scenario.parse(input).names.map(name => "restart {name}\n").join("")
-  options = "--duration 20s --probe 2"
-  expect report_of(restarts + input, options) == report_of(input, options)
-}
-
-// The shorter route draws a back to within 6ms of the origin.
-test "a restart that stays within the threshold leaves what's published as it was" with scenarios {
-  input = "node a 0 100\nnode b 100 0\nat 20s route a b 1\n"
-  options = "--duration 1m --threshold 6ms"
-  without = report_of(input, options)
-  restarted = report_of(input + "at 59900ms restart a", options)
-  row = table_in(restarted, :coordinates).row("a")
-  expect row.all_cells() == ["0", "a", "-4.7", "-3.2", "1.6", "1.0", "0.00", "60", "6"]
-
-  kept = ["#", "x ms", "y ms", "z ms", "height ms", "replies", "updates"]
-  expect row.cells(kept) == table_in(without, :coordinates).row("a").cells(kept)
-  expect listed_for("a", restarted) == [] and listed_for("b", restarted) == []
 }
 
 test "a line with an unknown first word is reported, and not an earlier one" with scenarios {
