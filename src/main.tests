@@ -1,6 +1,7 @@
-// These tests run the real main on a simulated machine.
+// Runs the real main on a simulated machine. The tests here are of its input and its exit codes,
+// and those in command/ are of its options and its report, with a file for each subject.
 import server/scenarios { CommandResult, run_command, start_command }
-import ./tables { cities, triangle }
+import ./tables { triangle }
 
 // Runs the command on a new machine, whose only file is `triangle`.
 pub fn run_tool(arguments: Str, input: [u8] = []) -> CommandResult {
@@ -50,36 +51,6 @@ test "a report that can't be written exits with 3" with scenarios {
     expect tool.wait_for_exit(1m) == 3
     expect tool.stderr().starts_with("roundtrips: the report is incomplete: ")
   })
-}
-
-test "the example ends as README.md says" with scenarios {
-  expect report_of(cities()).ends_with("""
-    Triples that no geometry could fit: 2
-    from   to     via        direct ms  detour ms
-    seoul  tokyo  singapore    190.000    146.000
-    seoul  tokyo  mumbai       190.000    189.000
-
-    """)
-}
-
-test "probing the example goes as README.md says" with scenarios {
-  printed = report_of(cities(), "--probe 3")
-  expect printed.contains("""
-    Chosen mirrors
-    node       mirror     measured ms  probes
-    seattle    san-jose        20.000       3
-
-    """)
-  expect printed.contains("""
-    sydney     singapore       94.000       3
-    Probes: 73 sent, 72 answered.
-
-    Extra delay over the nearest mirror
-    pick         nearest  further  failed  mean ms  90% ms  worst ms
-    recommended       22        2       0    0.958   0.000    21.000
-    chosen            24        0       0    0.000   0.000     0.000
-
-    """)
 }
 
 test "a line with an unknown first word is reported, and not an earlier one" with scenarios {
