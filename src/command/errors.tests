@@ -3,6 +3,7 @@ import server/scenarios
 import ../main { report_of }
 import ../tables { grid, triangle }
 import ./reading { table_in }
+import ./saved { saved_report }
 
 test "each column of the errors has its own statistic" with scenarios {
   // Nothing is published, so the errors are the delays, which are 1ms to 10ms.
@@ -87,4 +88,17 @@ test "triples are found in the table as it is at the end" with scenarios {
     Replies: 180 counted, 0 ignored as repeated or late.
     The run ended before 1 change in the scenario.
     """)
+}
+
+test "a late change of route decides which triples are first" with scenarios {
+  input = """
+    node a 0 10 50 10
+    node b 10 0 10 20
+    node c 50 10 0 10
+    node d 10 20 10 0
+    at 9s route b d 50.001
+    """
+  printed = report_of(input, "--duration 10s --threshold 1h --top 1 --errors 2 --triples 3")
+  expect table_in(printed, :triples).column("direct ms") == ["50.001", "50.001", "50.000"]
+  expect printed == saved_report("rerouted-triples")
 }

@@ -112,6 +112,25 @@ test "with the longest timeout, equal measurements go by node number" with scena
   expect printed == saved_report("equal-measurements")
 }
 
+test "probing puts a wrong recommendation right, despite losses and duplicates" with scenarios {
+  input = """
+    node east 0 40 70 20 50 65
+    node west 40 0 60 30 25 45
+    node south 70 60 0 55 45 30
+    node a 20 30 55 0 35 50
+    node b 50 25 45 35 0 25
+    node c 65 45 30 50 25 0
+    mirrors east west south
+    loss 20%
+    duplicate 30%
+    """
+  options = "--duration 2m --interval 500ms --neighbors 2 --seed 7 --top 1 --probe 2 --errors 3"
+  printed = report_of(input, options)
+  expect listed_for("west", printed) == [("south", "60.000")]
+  expect choice_of("west", printed) == ["east", "40.000", "3"]
+  expect printed == saved_report("lossy-probes")
+}
+
 test "a first recommendation and a choice are each judged by the actual delays" with scenarios {
   // Nothing is published, so each node is recommended the lowest number first.
   expect report_of(triangle, "--duration 10s --threshold 1h --probe 2").contains("""

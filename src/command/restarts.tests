@@ -130,6 +130,42 @@ test "restarts at 0s leave the report alone, even with losses and probes" with s
   expect report_of(restarts + input, options) == report_of(input, options)
 }
 
+test "a restarted node jumps to a neighbor that's far from the origin" with scenarios {
+  input = """
+    node m 0 10 400
+    node a 10 0 400
+    node far 400 400 0
+    mirrors m far
+    at 59s restart a
+    """
+  printed = report_of(input, "--duration 1m --threshold 0s --errors 3")
+  (coordinates, axes) = (table_in(printed, :coordinates), ["x ms", "y ms", "z ms"])
+  expect coordinates.row("a").cells(axes) == coordinates.row("m").cells(axes)
+  expect printed == saved_report("jump")
+}
+
+// Until the losses end, a and b hear only from each other, once in every three seconds.
+test "a node still jumps after 99 replies from one that restarted with it, but not after 100"
+    with scenarios {
+  (replies, b_to_c) = each((99, "17.832"), (100, "47.857"))
+  healed = 120 + 3 * replies
+  input = """
+    node a 0 20 10 300
+    node b 20 0 20 300
+    node c 10 20 0 300
+    node d 300 300 300 0
+    at 2m restart a
+    at 2m restart b
+    at 2m loss 100%
+    at 2m loss 0% a b
+    at 2m loss 0% c d
+    at {healed}s loss 0%
+    """
+  printed = report_of(input, "--duration {healed + 3}s --threshold 0s --top 1 --errors 0")
+  expect table_in(printed, :recommended).row("c").cells(["mirror", "predicted ms"]) == ["b", b_to_c]
+  expect printed == saved_report("{replies}-replies")
+}
+
 test "a restart has to name exactly one node" with scenarios {
   (names, message) = each(
     ("zed", "there's no node named zed"),
