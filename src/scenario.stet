@@ -15,38 +15,50 @@ pub data Scenario {
 // A mistake in the file. `line` is none if no one line is at fault.
 pub data Mistake { line: Int?, message: Text }
 
-// A line that isn't blank, without its comment.
-data Line { number: Int, words: List<Str> }
+// The words that name a change.
+type Verb = route | loss | duplicate | restart
+
+// What a line is, going by its first word.
+type Kind = row | mirrors | timed_change | change(Verb)
+
+fn kind_of(word: Str) -> Kind? {
+  match word {
+    "node" => :row
+    "mirrors" => :mirrors
+    "at" => :timed_change
+    else => :change(try Verb.from_name(word))
+  }
+}
+
+// A line that isn't blank, without its comment. `words` begins with the one that gave its kind.
+data Line { number: Int, kind: Kind, words: List<Str> }
 
 fn Line.mistake(self, message: Str) -> Mistake { Mistake { line: @number, message } }
 
 const unknown_line = "expected `node`, `mirrors`, or a change such as `at 10m loss 5%`"
 
 pub fn parse(text: Str) -> Scenario {
+  // An unknown first word is reported first, since the line may be a row that others depend on.
   lines = split_lines(text)
-
-  // This comes first, since a mistyped line may be a row that the other lines depend on.
-  for line in lines {
-    if line.words[0] is not "node" | "mirrors" | "at" | "route" | "loss" | "duplicate" | "restart" {
-      fail line.mistake(unknown_line)
-    }
-  }
-
-  rows = lines.filter(line => line.words[0] == "node")
+  rows = lines.filter(line => line.kind is :row)
   numbers = number_nodes(rows)
   delays = parse_table(rows)
 
   var mirrors = Set<NodeId>(), changes = List<ScheduledChange>()
   for line in lines {
-    match line.words {
-      ["node", ..] => {}
-      ["mirrors"] => fail line.mistake("expected the names of the mirrors")
-      ["mirrors", ..] => for name in line.words[1..] { _ = mirrors.add(line.node(name, numbers)) }
-      ["at", when, ..] => changes.push(ScheduledChange {
-        at: line.time(when),
-        change: line.change(line.words[2..], numbers),
-      })
-      else => changes.push(ScheduledChange { at: 0s, change: line.change(line.words, numbers) })
+    operands = line.words[1..]
+    match line.kind {
+      :row => {}
+      :mirrors => mirrors.extend(line.mirrors(operands, numbers))
+      :timed_change => {
+        [when, ..] = operands else fail line.mistake(unknown_line)
+        at = line.time(when)
+        [_, word, ..] = operands else fail line.mistake(unknown_line)
+        verb = Verb.from_name(word) else fail line.mistake(unknown_line)
+        changes.push(ScheduledChange { at, change: line.change(verb, operands[2..], numbers) })
+      }
+      :change(verb) =>
+        changes.push(ScheduledChange { at: 0s, change: line.change(verb, operands, numbers) })
     }
   }
 
@@ -58,7 +70,9 @@ fn split_lines(text: Str) -> List<Line> {
   var lines = List<Line>()
   for index, line in text.trim_prefix("\u{feff}").lines() {
     words = line.cut('#').0.words().list()
-    if not words.is_empty() { lines.push(Line { number: index + 1, words }) }
+    first = words.first() else continue
+    kind = kind_of(first) else fail Mistake { line: index + 1, message: unknown_line }
+    lines.push(Line { number: index + 1, kind, words })
   }
 
   lines
@@ -109,19 +123,36 @@ fn parse_table(rows: [Line]) -> DelayTable {
   delays
 }
 
-fn Line.change(self, words: [Str], numbers: Map<Text, NodeId>) -> Change {
-  match words {
-    ["route", first, second, delay] => {
+fn Line.mirrors(self, names: [Str], numbers: Map<Text, NodeId>) -> List<NodeId> {
+  if names.is_empty() { fail @mistake("expected the names of the mirrors") }
+  names.map(name => @node(name, numbers))
+}
+
+fn Line.change(self, verb: Verb, operands: [Str], numbers: Map<Text, NodeId>) -> Change {
+  match verb {
+    :route => {
+      [first, second, delay] = operands else fail @mistake("expected `route NODE NODE DELAY`")
       (a, b) = @route(first, second, numbers)
       :route(a, b, @delay(delay))
     }
-    ["route", ..] => fail @mistake("expected `route NODE NODE DELAY`")
-    ["loss", share, ..] => :loss(@routes(words[2..], numbers), @percent(share))
-    ["duplicate", share, ..] => :duplication(@routes(words[2..], numbers), @percent(share))
-    ["restart", name] => :restart(@node(name, numbers))
-    ["restart", ..] => fail @mistake("expected `restart NODE`")
-    else => fail @mistake(unknown_line)
+    :loss => {
+      (routes, percent) = @rate(operands, numbers)
+      :loss(routes, percent)
+    }
+    :duplicate => {
+      (routes, percent) = @rate(operands, numbers)
+      :duplication(routes, percent)
+    }
+    :restart => {
+      [name] = operands else fail @mistake("expected `restart NODE`")
+      :restart(@node(name, numbers))
+    }
   }
+}
+
+fn Line.rate(self, operands: [Str], numbers: Map<Text, NodeId>) -> (Routes, Percent) {
+  [share, ..] = operands else fail @mistake(unknown_line)
+  (@routes(operands[1..], numbers), @percent(share))
 }
 
 fn Line.routes(self, words: [Str], numbers: Map<Text, NodeId>) -> Routes {

@@ -91,6 +91,13 @@ test "a wrong change is refused" {
     ("at 1s restart c", "there's no node named c"),
     ("at -1s loss 5%", "-1s isn't a time: expected one such as 90s or 1h30m"),
     ("at 10 loss 5%", "10 isn't a time: expected one such as 90s or 1h30m"),
+    ("loss 5 a c", "there's no node named c"),
+    ("at x", "x isn't a time: expected one such as 90s or 1h30m"),
+    ("at", unknown),
+    ("loss", unknown),
+    ("at 1s duplicate", unknown),
+    ("at 1s at 2s loss 5%", unknown),
+    ("at 1s Loss 5%", unknown),
     ("at 1s", unknown),
     ("at 1s node c 0", unknown),
     ("hello", unknown),
