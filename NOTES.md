@@ -44,10 +44,11 @@
 - A restart puts a node's working position at the origin, and its working height and confidence at
   0. Those are published at once, by the usual threshold, and a change counts as one update. A
   published position or height within the threshold of 0 stays as it was.
-- A node that restarts after its first ping is lost, until it counts a reply from a node that isn't,
-  or 100 from nodes that are. If just one end of a ping is lost, and the working prediction is over
-  twice the measurement, the reply counts but is no ordinary pull. If the lost node sent the ping,
-  it jumps to fit the measurement. If the other did, it keeps its coordinates and its confidence.
+- A node that restarts after its first ping searches for the map, until it counts a reply from a
+  node that isn't searching, or 100 from nodes that are. If just one end of a ping is searching, and
+  the working prediction is over twice the measurement, the reply counts but is no ordinary pull. If
+  the searching node sent the ping, it jumps to fit the measurement. If the other did, it keeps its
+  coordinates and its confidence.
 - A restart takes no time, and comes before whatever the node sends or receives at the same time.
   The node keeps its number, its neighbors and its turns, and a mirror is still a mirror. The counts
   of pings, replies and updates, and which pairs were `pinged`, cover the whole run.

@@ -104,7 +104,7 @@ spec fn is_fresh(node: Node) -> Bool {
 pub fn Node.new(id: NodeId, settings: Settings, rng: random.Rng) -> Node {
   claim result.id == id and result.settings == settings
   claim result.pings_sent == 0 and result.replies_counted == 0 and result.publications == 0
-  claim is_fresh(result) and not result.working.is_lost()
+  claim is_fresh(result) and not result.working.is_searching()
 
   Node { id, settings, rng }
 }
@@ -112,7 +112,7 @@ pub fn Node.new(id: NodeId, settings: Settings, rng: random.Rng) -> Node {
 // Forgets all that the node has learned, and the pings that it's waiting for. Its counts for the
 // whole run are kept. The move to the origin is published as any other is, by the threshold.
 pub fn Node.restart(edit self) {
-  claim is_fresh(self) and @working.is_lost() == (@pings_sent > 0)
+  claim is_fresh(self) and @working.is_searching() == (@pings_sent > 0)
   claim @sent == old @sent and @answered == old @answered
 
   // It's an update exactly if the node had published a position or height past the threshold.
@@ -122,7 +122,7 @@ pub fn Node.restart(edit self) {
       or (space.origin.height - old @published.height).abs() > limit)
 
   // Before its first ping, a node is just as it started, along with all the others.
-  @working = if @pings_sent == 0 { Estimate {} } else { spring.lost }
+  @working = if @pings_sent == 0 { Estimate {} } else { spring.searching }
   @replies_since_start = 0
   @awaited = Map()
   if republish(edit @published, @working.coordinate, @settings.threshold) { @publications += 1 }
@@ -187,7 +187,8 @@ pub fn Node.receive(edit self, reply: Reply, now: Duration) -> Duration? {
     other == reply.id or @awaited.get(other) == (old @awaited).get(other)
   }
 
-  // The spring is pulled once, by that round trip and that reply's estimate.
+  // The spring is given that round trip and that reply's estimate, once. It may pull the node, have
+  // it jump, or leave it where it is.
   claim before spring.nudge(own, neighbor, round_trip, _) {
     identical(own, old @working)
       and identical(neighbor, reply.estimate)

@@ -210,7 +210,7 @@ data Measurement {
   micros: u16,
   scale: Few,
   follows_restart: Bool,
-  is_neighbor_lost: Bool,
+  is_neighbor_searching: Bool,
 }
 
 test "no reply makes a node's working prediction for that neighbor worse" (
@@ -229,7 +229,7 @@ test "no reply makes a node's working prediction for that neighbor worse" (
     estimate = Estimate {
       coordinate: neighbor,
       confidence: F64(each_one.confidence) / 100.0,
-      lost_for: if has_restarts and each_one.is_neighbor_lost { 1 } else { 0 },
+      patience_left: if has_restarts and each_one.is_neighbor_searching { 1 } else { 0 },
     }
 
     measured = Int(each_one.micros) * 100.pow(each_one.scale) * 1us  // Up to 18 hours.

@@ -11,9 +11,12 @@ const stiffness = 0.25
 // The most that one measurement counts for in a node's confidence.
 const confidence_gain = 0.25
 
-// How many replies from other lost nodes it takes for one to give up looking for the map. Without a
-// limit, nodes that all restarted together would be lost for good.
+// How many replies from other searching nodes it takes for one to give up its search for the map.
+// Without a limit, nodes that all restarted together would search for good.
 const patience = 100
+
+// How many times its length a spring from a searching node to the map can be, and still pull.
+const max_stretch = 2.0
 
 pub type Confidence = F64 where 0.0 <= it <= max_confidence
 
@@ -21,46 +24,60 @@ pub type Confidence = F64 where 0.0 <= it <= max_confidence
 pub data Estimate {
   coordinate: Coordinate = space.origin,
   confidence: Confidence = 0.0,
-  lost_for: Size = 0,  // The node is lost for at most this many more replies.
+  patience_left: Size = 0,  // The node searches for at most this many more replies.
 }
 
 // Springs only hold the distances between nodes, so their map can drift far from the origin. A
-// node that goes back there is lost, until it hears from one that isn't.
-pub const lost = Estimate { lost_for: patience }
+// node that goes back there searches for the map, until it hears from one that isn't searching.
+pub const searching = Estimate { patience_left: patience }
 
-pub fn Estimate.is_lost(self) -> Bool { @lost_for > 0 }
+pub fn Estimate.is_searching(self) -> Bool { @patience_left > 0 }
+
+// What a measurement does to the node that made it.
+type Move = pull | jump | stay_put
+
+// A spring from a searching node to the map may be stretched by the whole drift. Then the searching
+// end jumps to the other, which stays put.
+fn choose_move(own: Estimate, neighbor: Estimate, predicted: F64, actual: F64) -> Move {
+  is_overstretched = predicted > max_stretch * actual
+  match (own.is_searching(), neighbor.is_searching()) {
+    (true, false) if is_overstretched => :jump
+    (false, true) if is_overstretched => :stay_put
+    else => :pull
+  }
+}
 
 // Returns a node's estimate after it has measured a round trip to a neighbor. `escape` is a random
 // direction of length 1, for a first move or a jump, and for when the two are at the same position.
 pub fn nudge(own: Estimate, neighbor: Estimate, measured: Duration, escape: Position) -> Estimate {
-  // No reply makes a node lost. One that's lost is so for fewer replies each time, and for no more
-  // once it has heard from a node that isn't.
-  claim result.lost_for <= max(own.lost_for - 1, 0)
-  claim neighbor.is_lost() or not result.is_lost()
+  // No reply starts a search. Each one brings a search nearer to its end, and one from a node that
+  // isn't searching ends it.
+  claim result.patience_left <= max(own.patience_left - 1, 0)
+  claim neighbor.is_searching() or not result.is_searching()
 
   predicted = space.path_length(own.coordinate, neighbor.coordinate)
   actual = space.to_milliseconds(measured)
-
-  // A spring from a lost node to the map may be stretched by the whole drift. If it's to over twice
-  // its length, the lost end jumps to the other, which stays put.
-  is_adrift = own.is_lost() != neighbor.is_lost() and predicted > 2.0 * actual
-  if is_adrift and neighbor.is_lost() { return own }
 
   // The less confident end of the spring gives way more.
   own_doubt = 1.0 - own.confidence
   weight = own_doubt / (own_doubt + (1.0 - neighbor.confidence))
 
-  push = stiffness * weight * (actual - predicted)
+  coordinate = match choose_move(own, neighbor, predicted, actual) {
+    :stay_put => return own
+    :jump => beside(neighbor.coordinate, actual, escape)
+    :pull => {
+      push = stiffness * weight * (actual - predicted)
+      pushed(own.coordinate, neighbor.coordinate.position, push, escape)
+    }
+  }
+
   confidence =
     own.confidence + confidence_gain * weight * (agreement(predicted, actual) - own.confidence)
+  is_still_searching = own.is_searching() and neighbor.is_searching()
   Estimate {
-    coordinate: if is_adrift {
-      beside(neighbor.coordinate, actual, escape)
-    } else {
-      pushed(own.coordinate, neighbor.coordinate.position, push, escape)
-    },
+    coordinate,
     confidence: min(confidence, max_confidence),
-    lost_for: if own.is_lost() and neighbor.is_lost() { own.lost_for - 1 } else { 0 },
+    patience_left: if is_still_searching { own.patience_left - 1 } else { 0 },
   }
 }
 

@@ -52,25 +52,25 @@ test "a node that has been right for a long time still follows a route change" {
   expect (space.predicted_delay(own.coordinate, space.origin) - 50ms).abs() < 1ms
 }
 
-test "a lost node jumps to a map that's far off, and doesn't pull on it" {
+test "a searching node jumps to a map that's far off, and doesn't pull on it" {
   placed = Estimate { coordinate: at(0.0, 5000.0, 10.0), confidence: 0.5 }
-  expect nudge(placed, lost, 50ms, east) == placed
-  expect nudge(lost, placed, 50ms, east).coordinate == at(20.0, 5000.0, 20.0)
-  expect nudge(lost, placed, 4ms, east).coordinate == at(0.0, 5000.0, 0.0)
+  expect nudge(placed, searching, 50ms, east) == placed
+  expect nudge(searching, placed, 50ms, east).coordinate == at(20.0, 5000.0, 20.0)
+  expect nudge(searching, placed, 4ms, east).coordinate == at(0.0, 5000.0, 0.0)
 }
 
-test "a lost node's spring is as any other, up to twice its length" {
+test "a searching node's spring is as any other, up to twice its length" {
   placed = unsure(at(0.0, 90.0, 10.0))
   measured = each(50ms, 100ms, 300ms)
-  expect nudge(lost, placed, measured, east) == nudge(Estimate {}, placed, measured, east)
-  expect nudge(placed, lost, measured, east) == nudge(placed, Estimate {}, measured, east)
+  expect nudge(searching, placed, measured, east) == nudge(Estimate {}, placed, measured, east)
+  expect nudge(placed, searching, measured, east) == nudge(placed, Estimate {}, measured, east)
 }
 
-test "lost nodes pull on each other as usual, and give up on the map after 100 replies" {
-  var own = lost, usual = Estimate {}
+test "searching nodes pull on each other as usual, and give up on the map after 100 replies" {
+  var own = searching, usual = Estimate {}
   for _ in 0..100 {
-    expect own.is_lost()
-    own = nudge(own, Estimate { ..lost, coordinate: at(500.0, 0.0) }, 50ms, east)
+    expect own.is_searching()
+    own = nudge(own, Estimate { ..searching, coordinate: at(500.0, 0.0) }, 50ms, east)
     usual = nudge(usual, unsure(at(500.0, 0.0)), 50ms, east)
   }
 
