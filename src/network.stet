@@ -12,7 +12,6 @@ pub type Change =
   | route(NodeId, NodeId, Delay?)
   | loss(Routes, Percent)
   | duplication(Routes, Percent)
-  | restart(NodeId)
 
 pub data ScheduledChange { at: Duration, change: Change }
 
@@ -68,7 +67,6 @@ pub fn Network.advance(edit self, now: Duration) {
       :route(a, b, delay) => @delays.set(a, b, delay)
       :loss(routes, percent) => @loss.set(routes, percent)
       :duplication(routes, percent) => @duplication.set(routes, percent)
-      :restart(_) => {}  // The simulation makes these, since it has the nodes.
     }
 
     _ = @upcoming.pop()

@@ -1,15 +1,16 @@
 // Reads the user's file, whose format README.md describes.
 import time
 import ./delays { Delay, DelayTable }
-import ./network { Change, Percent, Routes, ScheduledChange }
+import ./network { Percent, Routes }
 import ./node { NodeId }
+import ./schedule { Restart, Schedule }
 import ./space
 
 pub data Scenario {
   names: List<Text>,
   delays: DelayTable,
   mirrors: Set<NodeId>,
-  changes: List<ScheduledChange>,
+  schedule: Schedule,
 }
 
 // A mistake in the file. `line` is none if no one line is at fault.
@@ -44,7 +45,7 @@ pub fn parse(text: Str) -> Scenario {
   numbers = number_nodes(rows)
   delays = parse_table(rows)
 
-  var mirrors = Set<NodeId>(), changes = List<ScheduledChange>()
+  var mirrors = Set<NodeId>(), schedule = Schedule {}
   for line in lines {
     operands = line.words[1..]
     match line.kind {
@@ -55,15 +56,14 @@ pub fn parse(text: Str) -> Scenario {
         at = line.time(when)
         [_, word, ..] = operands else fail line.mistake(unknown_line)
         verb = Verb.from_name(word) else fail line.mistake(unknown_line)
-        changes.push(ScheduledChange { at, change: line.change(verb, operands[2..], numbers) })
+        line.add_to(edit schedule, at, verb, operands[2..], numbers)
       }
-      :change(verb) =>
-        changes.push(ScheduledChange { at: 0s, change: line.change(verb, operands, numbers) })
+      :change(verb) => line.add_to(edit schedule, 0s, verb, operands, numbers)
     }
   }
 
   if mirrors.is_empty() { mirrors = Set.of(numbers.values()) }
-  Scenario { names: numbers.keys(), delays, mirrors, changes }
+  Scenario { names: numbers.keys(), delays, mirrors, schedule }
 }
 
 fn split_lines(text: Str) -> List<Line> {
@@ -128,24 +128,31 @@ fn Line.mirrors(self, names: [Str], numbers: Map<Text, NodeId>) -> List<NodeId> 
   names.map(name => @node(name, numbers))
 }
 
-fn Line.change(self, verb: Verb, operands: [Str], numbers: Map<Text, NodeId>) -> Change {
+fn Line.add_to(
+  self,
+  edit schedule: Schedule,
+  at: Duration,
+  verb: Verb,
+  operands: [Str],
+  numbers: Map<Text, NodeId>,
+) {
   match verb {
     :route => {
       [first, second, delay] = operands else fail @mistake("expected `route NODE NODE DELAY`")
       (a, b) = @route(first, second, numbers)
-      :route(a, b, @delay(delay))
+      schedule.add_change(at, :route(a, b, @delay(delay)))
     }
     :loss => {
       (routes, percent) = @rate(operands, numbers)
-      :loss(routes, percent)
+      schedule.add_change(at, :loss(routes, percent))
     }
     :duplicate => {
       (routes, percent) = @rate(operands, numbers)
-      :duplication(routes, percent)
+      schedule.add_change(at, :duplication(routes, percent))
     }
     :restart => {
       [name] = operands else fail @mistake("expected `restart NODE`")
-      :restart(@node(name, numbers))
+      schedule.restarts.push(Restart { at, id: @node(name, numbers) })
     }
   }
 }

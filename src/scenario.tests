@@ -1,4 +1,5 @@
 import ./delays { table_of }
+import ./network { ScheduledChange }
 import ./tables { pair }
 
 fn mistake_in(text: Str) -> Text {
@@ -52,7 +53,8 @@ test mistake_in {
 test "changes are read, even above the table" {
   scenario =
     parse("loss 2.5%\n{pair(1)}at 1m30s route b a 80\nat 2h route a b -\nat 1s duplicate 100% a b")
-  expect scenario.changes == [
+  expect scenario.schedule.restarts.is_empty()
+  expect scenario.schedule.changes == [
     ScheduledChange { at: 0s, change: :loss(:all, 2.5) },
     ScheduledChange { at: 90s, change: :route(1, 0, 80ms) },
     ScheduledChange { at: 2h, change: :route(0, 1, none) },
@@ -61,10 +63,8 @@ test "changes are read, even above the table" {
 }
 
 test "a restart is read, with or without a time" {
-  expect parse("at 10m restart b\n{pair(1)}restart a").changes == [
-    ScheduledChange { at: 10m, change: :restart(1) },
-    ScheduledChange { at: 0s, change: :restart(0) },
-  ]
+  expect parse("at 10m restart b\n{pair(1)}restart a").schedule
+    == Schedule { restarts: [Restart { at: 10m, id: 1 }, Restart { at: 0s, id: 0 }] }
 }
 
 test "every node is a mirror, unless some are named" {

@@ -4,6 +4,7 @@ import ./delays { DelayTable }
 import ./network { Network, ScheduledChange }
 import ./node { Node, NodeId }
 import ./scenario { Scenario }
+import ./schedule { Restart }
 
 // The limit leaves the clock room for the messages that arrive after the end.
 const max_period = 1000 * 365 * 24h
@@ -18,8 +19,6 @@ pub data Plan {
   seed: Int,
   settings: node.Settings,
 }
-
-data Restart { at: Duration, id: NodeId }
 
 pub type Simulation {
   pub readonly nodes: List<Node>,
@@ -50,15 +49,15 @@ pub fn run(scenario: Scenario, plan: Plan) -> Simulation {
   // The neighbors, the network and each node have their own stream of random numbers, so that
   // adding a loss doesn't change who the neighbors are.
   neighbors = choose_neighbors(scenario, plan)
-  changes = scenario.changes.filter(change => change.at < plan.duration)
+  due = scenario.schedule.before(plan.duration)
   var simulation = Simulation {
     nodes: List.filled_by(
       count,
       id => Node.new(id, plan.settings, random.stream(plan.seed, 2 + id)),
     ),
-    network: Network.new(scenario.delays, changes, random.stream(plan.seed, 1)),
-    upcoming_restarts: restarts_before(scenario, plan.duration),
-    changes_after_end: scenario.changes.size - changes.size,
+    network: Network.new(scenario.delays, due.changes, random.stream(plan.seed, 1)),
+    upcoming_restarts: due.restarts.sorted_by(restart => -restart.at),
+    changes_after_end: scenario.schedule.size() - due.size(),
   }
 
   // If any node has a neighbor, every whole round has a ping. If none has, they'd all be empty.
@@ -86,23 +85,7 @@ pub fn run(scenario: Scenario, plan: Plan) -> Simulation {
 }
 
 spec fn has_restart(scenario: Scenario, end: Duration, id: Int) -> Bool {
-  any scheduled in scenario.changes {
-    scheduled.at < end and scheduled.change is :restart(named) and named == id
-  }
-}
-
-// Returns the restarts that come before the end, latest first.
-fn restarts_before(scenario: Scenario, end: Duration) -> List<Restart> {
-  claim every restart in result { has_restart(scenario, end, restart.id) }
-
-  var restarts = List<Restart>()
-  for scheduled in scenario.changes {
-    if scheduled.at < end and scheduled.change is :restart(id) {
-      restarts.push(Restart { at: scheduled.at, id })
-    }
-  }
-
-  restarts.sorted_by(restart => -restart.at)
+  any restart in scenario.schedule.restarts { restart.at < end and restart.id == id }
 }
 
 // How far into each interval a node pings. Dividing first would bunch the turns at the start.
@@ -126,7 +109,7 @@ pub spec fn has_route(scenario: Scenario, end: Duration, a: Int, b: Int) -> Bool
   0 <= a < rows.size
     and 0 <= b < rows.size
     and a != b
-    and (rows[a][b] is not none or adds_route(scenario.changes, end, a, b))
+    and (rows[a][b] is not none or adds_route(scenario.schedule.changes, end, a, b))
 }
 
 spec fn count_routes(scenario: Scenario, end: Duration, id: Int) -> Int {
@@ -171,12 +154,12 @@ pub fn all_routes(scenario: Scenario, end: Duration) -> DelayTable {
   }
 
   var routes = scenario.delays
-  for at, scheduled in scenario.changes {
+  for at, scheduled in scenario.schedule.changes {
     invariant every a in 0..routes.nodes() {
       every b in 0..routes.nodes() {
         (routes.rows[a][b] is not none)
           == (scenario.delays.rows[a][b] is not none
-            or adds_route(scenario.changes[..at], end, a, b))
+            or adds_route(scenario.schedule.changes[..at], end, a, b))
       }
     }
 
