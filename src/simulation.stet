@@ -36,56 +36,59 @@ pub fn Simulation.have_met(self, a: NodeId, b: NodeId) -> Bool {
   @contacts.has((a, b)) or @contacts.has((b, a))
 }
 
-// Each node pings one neighbor in every interval, taking them in turn. When the time is up, the
-// messages that are on their way still arrive.
+// Has the nodes ping their neighbors until the time is up.
 pub fn run(scenario: Scenario, plan: Plan) -> Simulation {
   claim before Node.ping(from, to, _) { has_route(scenario, plan.duration, from.id, to) }
 
   // A node restarts only if the scenario says so, for a time before the end.
   claim before Node.restart(member) { has_restart(scenario, plan.duration, member.id) }
 
-  count = scenario.delays.nodes()
-
-  // The neighbors, the network and each node have their own stream of random numbers, so that
-  // adding a loss doesn't change who the neighbors are.
-  neighbors = choose_neighbors(scenario, plan)
-  due = scenario.schedule.before(plan.duration)
-  var simulation = Simulation {
-    nodes: List.filled_by(
-      count,
-      id => Node.new(id, plan.settings, random.stream(plan.seed, 2 + id)),
-    ),
-    network: Network.new(scenario.delays, due.changes, random.stream(plan.seed, 1)),
-    upcoming_restarts: due.restarts.sorted_by(restart => -restart.at),
-    changes_after_end: scenario.schedule.size() - due.size(),
-  }
-
-  // If any node has a neighbor, every whole round has a ping. If none has, they'd all be empty.
-  is_idle = neighbors.all(choices => choices.is_empty())
-  rounds = if is_idle { 0 } else { plan.duration.micros().ceil_div(plan.interval.micros()) }
-  turns = List.filled_by(count, id => turn_within(plan.interval, id, count))
-  for round in 0..rounds {
-    for id, choices in neighbors {
-      invariant every restart in simulation.upcoming_restarts {
-        has_restart(scenario, plan.duration, restart.id)
-      }
-
-      now = plan.interval * round + turns[id]
-      if now < plan.duration and not choices.is_empty() {
-        simulation.deliver(now)
-        simulation.ping(id, choices[round % choices.size], now)
-      }
-    }
-  }
-
-  simulation.deliver(none)
-  simulation.network.advance(plan.duration)
-  simulation.make_restarts(plan.duration)
+  var simulation = Simulation.new(scenario, plan)
+  simulation.play_rounds(choose_neighbors(scenario, plan), plan)
+  simulation.finish(plan.duration)
   simulation
 }
 
-spec fn has_restart(scenario: Scenario, end: Duration, id: Int) -> Bool {
-  any restart in scenario.schedule.restarts { restart.at < end and restart.id == id }
+// The neighbors, the network and each node have their own stream of random numbers, so that adding
+// a loss doesn't change who the neighbors are.
+const neighbors_stream = 0
+const network_stream = 1
+const first_node_stream = 2
+
+fn Simulation.new(scenario: Scenario, plan: Plan) -> Simulation {
+  due = scenario.schedule.before(plan.duration)
+  Simulation {
+    nodes: List.filled_by(
+      scenario.delays.nodes(),
+      id => Node.new(id, plan.settings, random.stream(plan.seed, first_node_stream + id)),
+    ),
+    network: Network.new(scenario.delays, due.changes, random.stream(plan.seed, network_stream)),
+    upcoming_restarts: due.restarts.sorted_by(restart => -restart.at),
+    changes_after_end: scenario.schedule.size() - due.size(),
+  }
+}
+
+// A round lasts one interval. In each, every node pings one neighbor, taking them in turn.
+fn Simulation.play_rounds(edit self, neighbors: [List<NodeId>], plan: Plan) {
+  turns = List.filled_by(neighbors.size, id => turn_within(plan.interval, id, neighbors.size))
+  for round in 0..count_rounds(neighbors, plan) {
+    for id, choices in neighbors {
+      invariant every restart in @upcoming_restarts { (old @upcoming_restarts).has(restart) }
+
+      now = plan.interval * round + turns[id]
+      if now < plan.duration and not choices.is_empty() {
+        @deliver(now)
+        @ping(id, choices[round % choices.size], now)
+      }
+    }
+  }
+}
+
+// If any node has a neighbor, every whole round has a ping. If none has, they'd all be empty, and
+// there may be too many to step through.
+fn count_rounds(neighbors: [List<NodeId>], plan: Plan) -> Int {
+  if neighbors.all(choices => choices.is_empty()) { return 0 }
+  plan.duration.micros().ceil_div(plan.interval.micros())
 }
 
 // How far into each interval a node pings. Dividing first would bunch the turns at the start.
@@ -93,6 +96,17 @@ fn turn_within(interval: Period, id: NodeId, count: Size) -> Duration {
   require id < count
 
   (interval.micros().mul_div(id, count, :floor) else never) * 1us
+}
+
+// Lets the messages that are on their way arrive, and makes the changes and restarts that are left.
+fn Simulation.finish(edit self, end: Duration) {
+  @deliver(none)
+  @network.advance(end)
+  @make_restarts(end)
+}
+
+spec fn has_restart(scenario: Scenario, end: Duration, id: Int) -> Bool {
+  any restart in scenario.schedule.restarts { restart.at < end and restart.id == id }
 }
 
 spec fn adds_route(changes: [ScheduledChange], end: Duration, a: Int, b: Int) -> Bool {
@@ -134,7 +148,7 @@ fn choose_neighbors(scenario: Scenario, plan: Plan) -> List<List<NodeId>> {
   }
 
   routes = all_routes(scenario, plan.duration)
-  var rng = random.stream(plan.seed, 0)
+  var rng = random.stream(plan.seed, neighbors_stream)
   everyone: List<NodeId> = List.filled_by(routes.nodes(), id => id)
   everyone.map(id => {
     reachable = everyone.filter(other => other != id and routes.between(id, other) is not none)
