@@ -8,11 +8,6 @@ pub fn table_of(rows: List<List<Int?>>) -> DelayTable {
   delays
 }
 
-// A table with a route between each two nodes.
-pub fn full_mesh(nodes: Size) -> DelayTable {
-  table_of(List.filled_by(nodes, a => List<Int?>.filled(a, 1)))
-}
-
 test "a route is set in both directions" {
   var delays = DelayTable.new(3)
   delays.set(2, 0, 5ms)

@@ -4,6 +4,7 @@ import io
 import system
 import ./mirrors
 import ./node
+import ./prober { Prober }
 import ./probing
 import ./report
 import ./scenario { Scenario }
@@ -42,11 +43,16 @@ fn simulate_and_report(given: Scenario, options: Options) -> Text uses nothing {
       and plan.settings.threshold == options.threshold
   }
 
-  claim before probing.run(probed, plan, done, wanted) {
-    identical(probed, given)
+  claim before probing.run(done, offered, wanted) {
+    identical(offered, given.mirrors)
       and wanted == options.probe
-      and last simulation.run(_, plan) returned made
+      and last simulation.run(_, _) returned made
       and identical(done, made)
+  }
+
+  // Only a mirror that the node has had a route to is probed.
+  claim before Prober.probe(from, to, _) {
+    given.mirrors.has(to) and simulation.has_route(given, options.duration, from.id, to)
   }
 
   // Wherever a recommendation is made, it's of a mirror that the node has had a route to.
@@ -60,12 +66,12 @@ fn simulate_and_report(given: Scenario, options: Options) -> Text uses nothing {
   claim before mirrors.recommend(_, offered, routes, client, _) {
     identical(offered, given.mirrors) and every mirror in 0..routes.nodes() {
       if simulation.has_route(given, options.duration, client, mirror) {
-        routes.between(client, mirror) is not none
+        routes.had_route(client, mirror)
       }
     }
   }
 
-  claim before report.recommendations(_, _, _, limit) { limit == options.top }
+  claim before report.recommendations(_, _, limit) { limit == options.top }
   claim before report.prediction_errors(_, _, limit) { limit == options.errors }
   claim before triples.find(_, limit) { limit == options.triples }
 
@@ -81,10 +87,10 @@ fn simulate_and_report(given: Scenario, options: Options) -> Text uses nothing {
   var sections: List<Text> = [
     report.summary(plan, run),
     report.coordinates(given.names, run),
-    report.recommendations(given, plan, run, options.top),
+    report.recommendations(given, run, options.top),
   ]
   if options.probe > 0 {
-    probers = probing.run(given, plan, run, options.probe)
+    probers = probing.run(run, given.mirrors, options.probe)
     sections.push(report.chosen_mirrors(given.names, probers))
     sections.push(report.extra_delay(given, plan, run, probers))
   }

@@ -1,5 +1,5 @@
 // Recommends mirrors from what the nodes have published. The true delays play no part in the order.
-import ./delays { DelayTable }
+import ./history { RouteHistory }
 import ./node { Node, NodeId }
 import ./space
 
@@ -19,11 +19,11 @@ spec fn is_better(a: Recommendation, b: Recommendation) -> Bool {
   a.predicted < b.predicted or (a.predicted == b.predicted and a.mirror < b.mirror)
 }
 
-// Returns up to `limit` mirrors for a client, best first, from those that `routes` joins it to.
+// Returns up to `limit` mirrors for a client, best first, from those that it has had a route to.
 pub fn recommend(
   nodes: [Node],
   mirrors: Set<NodeId>,
-  routes: DelayTable,
+  routes: RouteHistory,
   client: NodeId,
   limit: Size,
 ) -> List<Recommendation> {
@@ -37,7 +37,7 @@ pub fn recommend(
     pick.mirror < nodes.size
       and mirrors.has(pick.mirror)
       and pick.mirror != client
-      and routes.between(client, pick.mirror) is not none
+      and routes.had_route(client, pick.mirror)
       and predict(nodes[client], nodes[pick.mirror]) == pick.predicted
   }
 
@@ -50,7 +50,7 @@ pub fn recommend(
   claim every mirror in 0..nodes.size {
     if mirrors.has(mirror)
         and mirror != client
-        and routes.between(client, mirror) is not none
+        and routes.had_route(client, mirror)
         and predict(nodes[client], nodes[mirror]) is some(predicted) {
       result.has(Recommendation { mirror, predicted })
         or (result.size == limit
@@ -64,7 +64,7 @@ pub fn recommend(
     invariant every done in 0..mirror {
       if mirrors.has(done)
           and done != client
-          and routes.between(client, done) is not none
+          and routes.had_route(client, done)
           and predict(nodes[client], nodes[done]) is some(delay) {
         candidates.has(Recommendation { mirror: done, predicted: delay })
       }
@@ -72,7 +72,7 @@ pub fn recommend(
 
     if mirrors.has(mirror)
         and mirror != client
-        and routes.between(client, mirror) is not none
+        and routes.had_route(client, mirror)
         and predict(nodes[client], nodes[mirror]) is some(predicted) {
       candidates.push(Recommendation { mirror, predicted })
     }

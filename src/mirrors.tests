@@ -1,5 +1,6 @@
 import random
-import ./delays { full_mesh }
+import ./delays { table_of }
+import ./history { full_mesh }
 import ./node { Reply, Settings }
 import ./spring { Estimate }
 
@@ -69,8 +70,7 @@ test "only mirrors are recommended" {
 
 test "a mirror with no route is left out, and the next ones fill the list" {
   nodes = nodes_that_measured([0ms, 8ms, 16ms, 24ms, 32ms])
-  var routes = full_mesh(nodes.size)
-  routes.set(0, 1, none)
+  routes = RouteHistory.new(table_of([[], [none], [1, 1], [1, 1, 1], [1, 1, 1, 1]]), [])
   expect recommend(nodes, everyone(nodes), routes, 0, 2).map(pick => pick.mirror) == [2, 3]
   expect recommend(nodes, Set.of([1]), routes, 0, 2) == []
 }

@@ -6,12 +6,14 @@ import ./node { NodeId, Ping, Reply }
 pub type Message = ping(Ping) | reply(Reply)
 
 pub type Percent = F64 where 0.0 <= it <= 100.0
-pub type Routes = all | between(NodeId, NodeId)
+
+// The routes that a rate of loss or of duplicates is for.
+pub type RateScope = all | between(NodeId, NodeId)
 
 pub type Change =
   | route(NodeId, NodeId, Delay?)
-  | loss(Routes, Percent)
-  | duplication(Routes, Percent)
+  | loss(RateScope, Percent)
+  | duplication(RateScope, Percent)
 
 pub data ScheduledChange { at: Duration, change: Change }
 
@@ -23,8 +25,8 @@ fn is_earlier(a: Delivery, b: Delivery) -> Bool { (a.at, a.sequence) < (b.at, b.
 // How often something happens to a message, in either direction of a route.
 type Rates { usual: Percent = 0.0, by_route: Map<(NodeId, NodeId), Percent> = Map() }
 
-fn Rates.set(edit self, routes: Routes, percent: Percent) {
-  match routes {
+fn Rates.set(edit self, scope: RateScope, percent: Percent) {
+  match scope {
     :all => self = Rates { usual: percent }
     :between(a, b) => @by_route[(min(a, b), max(a, b))] = percent
   }
@@ -65,8 +67,8 @@ pub fn Network.advance(edit self, now: Duration) {
   while @upcoming.last() is some(next) and next.at <= now {
     match next.change {
       :route(a, b, delay) => @delays.set(a, b, delay)
-      :loss(routes, percent) => @loss.set(routes, percent)
-      :duplication(routes, percent) => @duplication.set(routes, percent)
+      :loss(scope, percent) => @loss.set(scope, percent)
+      :duplication(scope, percent) => @duplication.set(scope, percent)
     }
 
     _ = @upcoming.pop()

@@ -115,15 +115,15 @@ type Kind = loss | duplication
 data RateLine { second: Three, kind: Kind, route: Three?, is_backward: Bool, percent: WholePercent }
 
 fn RateLine.scheduled(self) -> ScheduledChange {
-  routes: Routes = match @route {
+  scope: RateScope = match @route {
     none => :all
     some(a) if @is_backward => :between((a + 1) % 3, a)
     some(a) => :between(a, (a + 1) % 3)
   }
 
   at(Int(@second) * 1s, match @kind {
-    :loss => :loss(routes, F64(@percent))
-    :duplication => :duplication(routes, F64(@percent))
+    :loss => :loss(scope, F64(@percent))
+    :duplication => :duplication(scope, F64(@percent))
   })
 }
 

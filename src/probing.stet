@@ -3,17 +3,14 @@ import ./mirrors
 import ./network { Network }
 import ./node { Node, NodeId }
 import ./prober { Prober }
-import ./scenario { Scenario }
-import ./simulation { Plan, Simulation }
+import ./simulation { Simulation }
 
 const probes_per_mirror = 3
 
 // Each node goes down all its recommendations until `wanted` mirrors have answered. Returns a
 // prober for each node.
-pub fn run(scenario: Scenario, plan: Plan, done: Simulation, wanted: Size) -> List<Prober> {
-  claim before Prober.probe(from, to, _) {
-    scenario.mirrors.has(to) and simulation.has_route(scenario, plan.duration, from.id, to)
-  }
+pub fn run(done: Simulation, offered: Set<NodeId>, wanted: Size) -> List<Prober> {
+  claim before Prober.probe(from, to, _) { offered.has(to) and done.history.had_route(from.id, to) }
 
   claim result.size == done.nodes.size
   claim every at, prober in result {
@@ -29,14 +26,11 @@ pub fn run(scenario: Scenario, plan: Plan, done: Simulation, wanted: Size) -> Li
     }
   }
 
-  routes = simulation.all_routes(scenario, plan.duration)
   var network = copy done.network
   var probers = List<Prober>()
   for member in done.nodes {
     var prober = Prober.new(member)
-    for pick in mirrors.recommend(
-      done.nodes, scenario.mirrors, routes, member.id, done.nodes.size,
-    ) {
+    for pick in mirrors.recommend(done.nodes, offered, done.history, member.id, done.nodes.size) {
       if prober.probes_answered == wanted { break }
       try_mirror(edit prober, pick.mirror, done.nodes, edit network)
     }

@@ -1,5 +1,6 @@
-import ./delays { full_mesh }
-import ./simulation { usual }
+import ./history { full_mesh }
+import ./scenario
+import ./simulation { Plan, usual }
 import ./tables { even_table, grid }
 import ./worlds { MirrorCount, World }
 
@@ -9,7 +10,7 @@ fn plan_with(timeout: Duration, seed: Int = 1) -> Plan {
 
 fn probe(text: Str, plan: Plan, wanted: Size) -> List<Prober> {
   given = scenario.parse(text)
-  run(given, plan, simulation.run(given, plan), wanted)
+  run(simulation.run(given, plan), given.mirrors, wanted)
 }
 
 // 30 nodes that are all 10ms apart, and all have predictions, when `changes` are made at the end.
@@ -72,7 +73,7 @@ test "probing agrees with a model that has no clock and no messages" (
 ) {
   given = scenario.parse(world.text())
   done = simulation.run(given, world.plan())
-  probers = run(given, world.plan(), done, wanted)
+  probers = run(done, given.mirrors, wanted)
   expect probers.size == 5
   for client, prober in probers {
     var sent = 0, answers = List<(Duration, NodeId)>()

@@ -71,13 +71,12 @@ pub fn coordinates(names: [Text], run: Simulation) -> Text {
   ])
 }
 
-pub fn recommendations(given: Scenario, plan: Plan, run: Simulation, limit: Size) -> Text {
+pub fn recommendations(given: Scenario, run: Simulation, limit: Size) -> Text {
   claim before mirrors.recommend(_, _, _, _, most) { most == limit }
 
-  routes = simulation.all_routes(given, plan.duration)
   var rows: List<List<Text>> = [["node", "mirror", "predicted ms", "actual ms"]]
   for client, name in given.names {
-    picks = mirrors.recommend(run.nodes, given.mirrors, routes, client, limit)
+    picks = mirrors.recommend(run.nodes, given.mirrors, run.history, client, limit)
     if picks.is_empty() { rows.push([name, "(none)"]) }
     for place, pick in picks {
       actual = match run.delays().between(client, pick.mirror) {
@@ -116,9 +115,8 @@ pub fn chosen_mirrors(names: [Text], probers: [Prober]) -> Text {
 }
 
 pub fn extra_delay(given: Scenario, plan: Plan, run: Simulation, probers: [Prober]) -> Text {
-  routes = simulation.all_routes(given, plan.duration)
   recommended = run.nodes.map(
-    node => mirrors.recommend(run.nodes, given.mirrors, routes, node.id, 1).first()?.mirror
+    node => mirrors.recommend(run.nodes, given.mirrors, run.history, node.id, 1).first()?.mirror
   )
   chosen = probers.map(prober => prober.chosen?.mirror)
   timeout = plan.settings.timeout

@@ -1,7 +1,7 @@
 // Reads the user's file, whose format README.md describes.
 import time
 import ./delays { Delay, DelayTable }
-import ./network { Percent, Routes }
+import ./network { Percent, RateScope }
 import ./node { NodeId }
 import ./schedule { Restart, Schedule }
 import ./space
@@ -143,12 +143,12 @@ fn Line.add_to(
       schedule.add_change(at, :route(a, b, @delay(delay)))
     }
     :loss => {
-      (routes, percent) = @rate(operands, numbers)
-      schedule.add_change(at, :loss(routes, percent))
+      (scope, percent) = @rate(operands, numbers)
+      schedule.add_change(at, :loss(scope, percent))
     }
     :duplicate => {
-      (routes, percent) = @rate(operands, numbers)
-      schedule.add_change(at, :duplication(routes, percent))
+      (scope, percent) = @rate(operands, numbers)
+      schedule.add_change(at, :duplication(scope, percent))
     }
     :restart => {
       [name] = operands else fail @mistake("expected `restart NODE`")
@@ -157,12 +157,12 @@ fn Line.add_to(
   }
 }
 
-fn Line.rate(self, operands: [Str], numbers: Map<Text, NodeId>) -> (Routes, Percent) {
+fn Line.rate(self, operands: [Str], numbers: Map<Text, NodeId>) -> (RateScope, Percent) {
   [share, ..] = operands else fail @mistake(unknown_line)
-  (@routes(operands[1..], numbers), @percent(share))
+  (@scope(operands[1..], numbers), @percent(share))
 }
 
-fn Line.routes(self, words: [Str], numbers: Map<Text, NodeId>) -> Routes {
+fn Line.scope(self, words: [Str], numbers: Map<Text, NodeId>) -> RateScope {
   if words.is_empty() { return :all }
   [first, second] = words else fail @mistake("expected two nodes after the percentage, or none")
   (a, b) = @route(first, second, numbers)

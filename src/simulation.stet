@@ -1,7 +1,8 @@
 // Runs the nodes on the simulated network.
 import random
 import ./delays { DelayTable }
-import ./network { Network, ScheduledChange }
+import ./history { RouteHistory, adds_route }
+import ./network { Network }
 import ./node { Node, NodeId }
 import ./scenario { Scenario }
 import ./schedule { Restart }
@@ -27,6 +28,7 @@ pub type Simulation {
   contacts: Set<(NodeId, NodeId)> = Set(),  // Each is a node and one that it has pinged.
   upcoming_restarts: List<Restart>,         // The next one is last.
   pub readonly network: Network,
+  pub readonly history: RouteHistory,  // It covers the whole run, from the start.
 }
 
 // The true delays, with the route changes that have been made.
@@ -43,8 +45,16 @@ pub fn run(scenario: Scenario, plan: Plan) -> Simulation {
   // A node restarts only if the scenario says so, for a time before the end.
   claim before Node.restart(member) { has_restart(scenario, plan.duration, member.id) }
 
+  // The neighbors are chosen from the scenario's routes, and whoever uses the result gets those
+  // too.
+  claim before choose_neighbors(used, same_plan) {
+    is_history_of(used, scenario, plan.duration) and same_plan == plan
+  }
+
+  claim is_history_of(result.history, scenario, plan.duration)
+
   var simulation = Simulation.new(scenario, plan)
-  simulation.play_rounds(choose_neighbors(scenario, plan), plan)
+  simulation.play_rounds(choose_neighbors(simulation.history, plan), plan)
   simulation.finish(plan.duration)
   simulation
 }
@@ -63,6 +73,7 @@ fn Simulation.new(scenario: Scenario, plan: Plan) -> Simulation {
       id => Node.new(id, plan.settings, random.stream(plan.seed, first_node_stream + id)),
     ),
     network: Network.new(scenario.delays, due.changes, random.stream(plan.seed, network_stream)),
+    history: RouteHistory.new(scenario.delays, due.changes),
     upcoming_restarts: due.restarts.sorted_by(restart => -restart.at),
     changes_after_end: scenario.schedule.size() - due.size(),
   }
@@ -109,31 +120,30 @@ spec fn has_restart(scenario: Scenario, end: Duration, id: Int) -> Bool {
   any restart in scenario.schedule.restarts { restart.at < end and restart.id == id }
 }
 
-spec fn adds_route(changes: [ScheduledChange], end: Duration, a: Int, b: Int) -> Bool {
-  any scheduled in changes {
-    scheduled.at < end
-      and scheduled.change is :route(x, y, some(_))
-      and ((x == a and y == b) or (x == b and y == a))
-  }
-}
-
 // Whether the table gives two nodes a delay, or a change does before the end of the run.
 pub spec fn has_route(scenario: Scenario, end: Duration, a: Int, b: Int) -> Bool {
   rows = scenario.delays.rows
   0 <= a < rows.size
     and 0 <= b < rows.size
     and a != b
-    and (rows[a][b] is not none or adds_route(scenario.schedule.changes, end, a, b))
+    and (rows[a][b] is not none
+      or any change in scenario.schedule.changes { change.at < end and adds_route(change, a, b) })
 }
 
-spec fn count_routes(scenario: Scenario, end: Duration, id: Int) -> Int {
-  range_list(0, scenario.delays.nodes()).count(other => has_route(scenario, end, id, other))
+pub spec fn is_history_of(routes: RouteHistory, scenario: Scenario, end: Duration) -> Bool {
+  routes.nodes() == scenario.delays.nodes() and every a in 0..routes.nodes() {
+    every b in 0..routes.nodes() { routes.had_route(a, b) == has_route(scenario, end, a, b) }
+  }
 }
 
-fn choose_neighbors(scenario: Scenario, plan: Plan) -> List<List<NodeId>> {
-  claim result.size == scenario.delays.nodes()
+spec fn count_routes(routes: RouteHistory, id: Int) -> Int {
+  range_list(0, routes.nodes()).count(other => other != id and routes.rows[id][other])
+}
+
+fn choose_neighbors(routes: RouteHistory, plan: Plan) -> List<List<NodeId>> {
+  claim result.size == routes.nodes()
   claim every id, chosen in result {
-    every other in chosen { has_route(scenario, plan.duration, id, other) }
+    every other in chosen { other < routes.nodes() and routes.had_route(id, other) }
   }
 
   // A node has as many different neighbors as its routes and the plan allow.
@@ -143,46 +153,16 @@ fn choose_neighbors(scenario: Scenario, plan: Plan) -> List<List<NodeId>> {
     }
   }
 
-  claim every id, chosen in result {
-    chosen.size == min(plan.neighbors, count_routes(scenario, plan.duration, id))
-  }
+  claim every id, chosen in result { chosen.size == min(plan.neighbors, count_routes(routes, id)) }
 
-  routes = all_routes(scenario, plan.duration)
   var rng = random.stream(plan.seed, neighbors_stream)
   everyone: List<NodeId> = List.filled_by(routes.nodes(), id => id)
   everyone.map(id => {
-    reachable = everyone.filter(other => other != id and routes.between(id, other) is not none)
+    reachable = everyone.filter(other => routes.had_route(id, other))
     prove identical(everyone, range_list(0, everyone.size))
-    prove reachable.size == count_routes(scenario, plan.duration, id)
+    prove reachable.size == count_routes(routes, id)
     rng.sample(reachable, plan.neighbors)
   })
-}
-
-// Returns the table with the routes that are added before the end, and without any being cut.
-pub fn all_routes(scenario: Scenario, end: Duration) -> DelayTable {
-  claim result.nodes() == scenario.delays.nodes()
-  claim every a in 0..result.nodes() {
-    every b in 0..result.nodes() {
-      a == b or (result.rows[a][b] is not none) == has_route(scenario, end, a, b)
-    }
-  }
-
-  var routes = scenario.delays
-  for at, scheduled in scenario.schedule.changes {
-    invariant every a in 0..routes.nodes() {
-      every b in 0..routes.nodes() {
-        (routes.rows[a][b] is not none)
-          == (scenario.delays.rows[a][b] is not none
-            or adds_route(scenario.schedule.changes[..at], end, a, b))
-      }
-    }
-
-    if scheduled.at < end and scheduled.change is :route(a, b, some(delay)) {
-      routes.set(a, b, delay)
-    }
-  }
-
-  routes
 }
 
 // Makes the restarts that are due by `now`. It has to come before anything that a node does then.

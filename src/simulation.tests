@@ -20,6 +20,10 @@ fn Simulation.error(self, a: NodeId, b: NodeId) -> Duration {
   (space.predicted_delay(@nodes[a].published, @nodes[b].published) - actual).abs()
 }
 
+fn neighbors_in(given: Scenario, plan: Plan) -> List<List<NodeId>> {
+  choose_neighbors(Simulation.new(given, plan).history, plan)
+}
+
 test "on a perfect network, every ping is answered" {
   done = run(scenario.parse(pair(40)), usual)
   expect done.sent() == 1200 and done.counted() == 1200 and done.replies_ignored == 0
@@ -104,7 +108,7 @@ test "a node follows its neighbors when they have all restarted together" {
   seed = List
       .filled_by(100, id => id)
       .first_where(
-        seed => choose_neighbors(given, Plan { ..usual, neighbors: 1, seed }) == [[1], [0], [0]]
+        seed => neighbors_in(given, Plan { ..usual, neighbors: 1, seed }) == [[1], [0], [0]]
       )
     else panic("one seed in eight has these neighbors")
   done = run(given, Plan { ..usual, duration: 20m, neighbors: 1, seed })
@@ -160,7 +164,7 @@ test "in the example, at least 20 of the 24 cities are sent to their nearest mir
   for client in 0..24 {
     others = given.mirrors.keys().filter(mirror => mirror != client)
     nearest = others.min_by(mirror => done.delays().between(client, mirror) else 24h)
-    if mirrors.recommend(done.nodes, given.mirrors, given.delays, client, 1)[0].mirror == nearest {
+    if mirrors.recommend(done.nodes, given.mirrors, done.history, client, 1)[0].mirror == nearest {
       right += 1
     }
   }
@@ -173,7 +177,7 @@ test "each node has as many different neighbors as were asked for, and anyone ma
   given = scenario.parse(even_table(count, 1.0))
   var chosen = Set<NodeId>()
   for seed in 1..=20 {
-    for id, choices in choose_neighbors(given, Plan { ..usual, neighbors, seed }) {
+    for id, choices in neighbors_in(given, Plan { ..usual, neighbors, seed }) {
       expect choices.size == min(neighbors, count - 1) and Set.of(choices).size == choices.size
       expect not choices.has(id)
       chosen.extend(choices)
@@ -186,9 +190,9 @@ test "each node has as many different neighbors as were asked for, and anyone ma
 test "with a full table, a seed always chooses the same neighbors, in the same order" {
   changes = each("", "route n0 n3 -\nat 1s route n1 n0 9\nloss 100% n2 n4")
   given = scenario.parse(even_table(5, 1.0) + changes)
-  expect choose_neighbors(given, Plan { ..usual, neighbors: 2, seed: 7 })
+  expect neighbors_in(given, Plan { ..usual, neighbors: 2, seed: 7 })
     == [[3, 2], [4, 0], [4, 0], [0, 1], [1, 0]]
-  expect choose_neighbors(given, Plan { ..usual, seed: 7 })
+  expect neighbors_in(given, Plan { ..usual, seed: 7 })
     == [[3, 2, 4, 1], [4, 0, 3, 2], [1, 0, 4, 3], [4, 0, 2, 1], [1, 2, 0, 3]]
 }
 
@@ -311,7 +315,7 @@ test "a run agrees with a model that steps through each millisecond" (
 
   nodes = List.filled_by(4, id => Node.new(id, plan.settings, random.stream(seed, 2 + id)))
   var model = Model { links, reroutes, reboots, end, nodes }
-  model.play(choose_neighbors(given, plan), gap + 1)
+  model.play(neighbors_in(given, plan), gap + 1)
 
   done = run(given, plan)
   expect done.replies_ignored == model.ignored

@@ -52,8 +52,8 @@ test "whichever nodes have just restarted, they're in no pick and no prediction"
   plan = Plan { ..usual, duration: 5s, seed }
   given = scenario.parse(input)
   run = simulation.run(given, plan)
-  picks = report.recommendations(given, plan, run, 5)
-  chosen = report.chosen_mirrors(given.names, probing.run(given, plan, run, 5))
+  picks = report.recommendations(given, run, 5)
+  chosen = report.chosen_mirrors(given.names, probing.run(run, given.mirrors, 5))
   errors = report.prediction_errors(given.names, run, 10)
   others = max(awake.size - 1, 0)
   for name in given.names {
