@@ -19,6 +19,22 @@ spec fn is_better(a: Recommendation, b: Recommendation) -> Bool {
   a.predicted < b.predicted or (a.predicted == b.predicted and a.mirror < b.mirror)
 }
 
+// Whether a mirror may be recommended to a client. Both have to have heard something since they
+// last started, which is when they have a prediction.
+spec fn is_eligible(
+  nodes: [Node],
+  mirrors: Set<NodeId>,
+  routes: RouteHistory,
+  client: NodeId,
+  mirror: NodeId,
+) -> Bool {
+  mirrors.has(mirror)
+    and mirror != client
+    and routes.had_route(client, mirror)
+    and nodes[client].replies_since_start > 0
+    and nodes[mirror].replies_since_start > 0
+}
+
 // Returns up to `limit` mirrors for a client, best first, from those that it has had a route to.
 pub fn recommend(
   nodes: [Node],
@@ -35,26 +51,17 @@ pub fn recommend(
 
   claim every pick in result {
     pick.mirror < nodes.size
-      and mirrors.has(pick.mirror)
-      and pick.mirror != client
-      and routes.had_route(client, pick.mirror)
+      and is_eligible(nodes, mirrors, routes, client, pick.mirror)
       and predict(nodes[client], nodes[pick.mirror]) == pick.predicted
   }
 
-  // No node that's heard nothing since it last started is recommended, or gets a recommendation.
-  claim every pick in result {
-    nodes[pick.mirror].replies_since_start > 0 and nodes[client].replies_since_start > 0
-  }
-
-  // A mirror that has a route and a prediction is left out only if the list is full of better ones.
+  // An eligible mirror is left out only if the list is full of better ones.
   claim every mirror in 0..nodes.size {
-    if mirrors.has(mirror)
-        and mirror != client
-        and routes.had_route(client, mirror)
-        and predict(nodes[client], nodes[mirror]) is some(predicted) {
-      result.has(Recommendation { mirror, predicted })
-        or (result.size == limit
-          and every pick in result { is_better(pick, Recommendation { mirror, predicted }) })
+    if is_eligible(nodes, mirrors, routes, client, mirror) {
+      predict(nodes[client], nodes[mirror]) is some(predicted)
+        and (result.has(Recommendation { mirror, predicted })
+          or (result.size == limit
+            and every pick in result { is_better(pick, Recommendation { mirror, predicted }) }))
     }
   }
 
@@ -62,16 +69,13 @@ pub fn recommend(
   for mirror in 0..nodes.size {
     invariant every pick in candidates { pick.mirror < mirror }
     invariant every done in 0..mirror {
-      if mirrors.has(done)
-          and done != client
-          and routes.had_route(client, done)
-          and predict(nodes[client], nodes[done]) is some(delay) {
-        candidates.has(Recommendation { mirror: done, predicted: delay })
+      if is_eligible(nodes, mirrors, routes, client, done) {
+        predict(nodes[client], nodes[done]) is some(delay)
+          and candidates.has(Recommendation { mirror: done, predicted: delay })
       }
     }
 
     if mirrors.has(mirror)
-        and mirror != client
         and routes.had_route(client, mirror)
         and predict(nodes[client], nodes[mirror]) is some(predicted) {
       candidates.push(Recommendation { mirror, predicted })
