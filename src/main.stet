@@ -2,6 +2,7 @@
 import cli
 import io
 import system
+import ./accuracy
 import ./mirrors
 import ./node
 import ./prober { Prober }
@@ -71,7 +72,11 @@ fn simulate_and_report(given: Scenario, options: Options) -> Text uses nothing {
     }
   }
 
-  claim before report.recommendations(_, _, limit) { limit == options.top }
+  claim before mirrors.recommend_to_all(_, _, _, limit) { limit == options.top }
+  claim before report.recommendations(_, lists, _) {
+    last mirrors.recommend_to_all returned made and identical(lists, made)
+  }
+
   claim before report.prediction_errors(_, _, limit) { limit == options.errors }
   claim before triples.find(_, limit) { limit == options.triples }
 
@@ -84,15 +89,23 @@ fn simulate_and_report(given: Scenario, options: Options) -> Text uses nothing {
   }
 
   run = simulation.run(given, plan)
+  recommended = mirrors.recommend_to_all(run.nodes, given.mirrors, run.history, options.top)
   var sections: List<Text> = [
-    report.summary(plan, run),
+    report.summary(plan.duration, run),
     report.coordinates(given.names, run),
-    report.recommendations(given, run, options.top),
+    report.recommendations(given.names, recommended, run.network),
   ]
   if options.probe > 0 {
     probers = probing.run(run, given.mirrors, options.probe)
+    firsts = recommended.map(picks => picks.first()?.mirror)
+    choices = probers.map(member => member.chosen?.mirror)
     sections.push(report.chosen_mirrors(given.names, probers))
-    sections.push(report.extra_delay(given, plan, run, probers))
+    sections.push(
+      report.extra_delay(
+        accuracy.judge(firsts, given.mirrors, run.network, options.timeout),
+        accuracy.judge(choices, given.mirrors, run.network, options.timeout),
+      )
+    )
   }
 
   sections.push(report.prediction_errors(given.names, run, options.errors))

@@ -85,6 +85,18 @@ pub fn recommend(
   best(candidates, limit)
 }
 
+// Returns each node's recommendations.
+pub fn recommend_to_all(
+  nodes: [Node],
+  mirrors: Set<NodeId>,
+  routes: RouteHistory,
+  limit: Size,
+) -> List<List<Recommendation>> {
+  claim before recommend(_, _, _, _, most) { most == limit }
+
+  List.filled_by(nodes.size, client => recommend(nodes, mirrors, routes, client, limit))
+}
+
 fn best(candidates: [Recommendation], limit: Size) -> List<Recommendation> {
   proved require every i in 0..candidates.size {
     every j in 0..i { candidates[j].mirror < candidates[i].mirror }
@@ -101,7 +113,7 @@ fn best(candidates: [Recommendation], limit: Size) -> List<Recommendation> {
       or (result.size == limit and every pick in result { is_better(pick, candidate) })
   }
 
-  var ranked = candidates.sorted_by(pick => (pick.predicted, pick.mirror))
-  ranked.truncate(limit)
-  ranked
+  // Truncating would keep the room for every candidate, in each node's list.
+  ranked = candidates.sorted_by(pick => (pick.predicted, pick.mirror))
+  copy ranked.first_items(limit)
 }

@@ -3,10 +3,10 @@ import decimal
 import time
 import unicode
 import ./accuracy { Comparison, Verdict }
-import ./mirrors
+import ./mirrors { Recommendation }
+import ./network { Network }
 import ./prober { Prober }
-import ./scenario { Scenario }
-import ./simulation { Plan, Simulation }
+import ./simulation { Simulation }
 import ./triples { Findings }
 
 // Nothing is rounded off, so two delays that look tied are tied.
@@ -22,11 +22,11 @@ fn counted(count: Int, one: Str, many: Str) -> Text {
   "{count.with_commas()} {if count == 1 { one } else { many }}"
 }
 
-pub fn summary(plan: Plan, run: Simulation) -> Text {
+pub fn summary(duration: Duration, run: Simulation) -> Text {
   nodes = counted(run.nodes.size, "node", "nodes")
   pings = counted(run.nodes.sum(node => node.pings_sent), "ping", "pings")
   replies = run.nodes.sum(node => node.replies_counted).with_commas()
-  var text = "{nodes} sent {pings} in {time.format_duration(plan.duration)}.\n"
+  var text = "{nodes} sent {pings} in {time.format_duration(duration)}.\n"
   text += "Replies: {replies} counted, {run.replies_ignored.with_commas()} ignored as repeated or late.\n"
   if run.changes_after_end > 0 {
     text += "The run ended before {counted(run.changes_after_end, "change", "changes")} in the scenario.\n"
@@ -71,23 +71,22 @@ pub fn coordinates(names: [Text], run: Simulation) -> Text {
   ])
 }
 
-pub fn recommendations(given: Scenario, run: Simulation, limit: Size) -> Text {
-  claim before mirrors.recommend(_, _, _, _, most) { most == limit }
-
+// `lists` has each node's recommendations, and `network` is as it is at the end.
+pub fn recommendations(names: [Text], lists: [List<Recommendation>], network: Network) -> Text {
   var rows: List<List<Text>> = [["node", "mirror", "predicted ms", "actual ms"]]
-  for client, name in given.names {
-    picks = mirrors.recommend(run.nodes, given.mirrors, run.history, client, limit)
+  for client, picks in lists {
+    name = names[client]
     if picks.is_empty() { rows.push([name, "(none)"]) }
     for place, pick in picks {
-      actual = match run.delays().between(client, pick.mirror) {
+      actual = match network.delays.between(client, pick.mirror) {
         none => "no route"
-        some(_) if run.network.loses_all(client, pick.mirror) => "all lost"
+        some(_) if network.loses_all(client, pick.mirror) => "all lost"
         some(delay) => milliseconds(delay)
       }
 
       rows.push([
         if place == 0 { name } else { "" },
-        given.names[pick.mirror],
+        names[pick.mirror],
         milliseconds(pick.predicted),
         actual,
       ])
@@ -114,16 +113,11 @@ pub fn chosen_mirrors(names: [Text], probers: [Prober]) -> Text {
     + "Probes: {sent} sent, {answered} answered.\n"
 }
 
-pub fn extra_delay(given: Scenario, plan: Plan, run: Simulation, probers: [Prober]) -> Text {
-  recommended = run.nodes.map(
-    node => mirrors.recommend(run.nodes, given.mirrors, run.history, node.id, 1).first()?.mirror
-  )
-  chosen = probers.map(prober => prober.chosen?.mirror)
-  timeout = plan.settings.timeout
+pub fn extra_delay(recommended: Verdict, chosen: Verdict) -> Text {
   rows: List<List<Text>> = [
     ["pick", "nearest", "further", "failed", "mean ms", "90% ms", "worst ms"],
-    verdict_row("recommended", accuracy.judge(recommended, given.mirrors, run.network, timeout)),
-    verdict_row("chosen", accuracy.judge(chosen, given.mirrors, run.network, timeout)),
+    verdict_row("recommended", recommended),
+    verdict_row("chosen", chosen),
   ]
   "Extra delay over the nearest mirror\n"
     + unicode.format_table(rows, [:left, :right, :right, :right, :right, :right, :right])

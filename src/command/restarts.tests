@@ -1,11 +1,12 @@
 // What a restart does to the report.
 import server/scenarios { CommandResult }
 import ../main { report_of, run_tool }
+import ../mirrors
 import ../probing
 import ../report
 import ../scenario
 import ../simulation { Plan, usual }
-import ../tables { access_table, cities }
+import ../tables { access_table, cities, pair }
 import ./reading { listed_for, table_in }
 import ./saved { saved_report }
 
@@ -52,7 +53,8 @@ test "whichever nodes have just restarted, they're in no pick and no prediction"
   plan = Plan { ..usual, duration: 5s, seed }
   given = scenario.parse(input)
   run = simulation.run(given, plan)
-  picks = report.recommendations(given, run, 5)
+  lists = mirrors.recommend_to_all(run.nodes, given.mirrors, run.history, 5)
+  picks = report.recommendations(given.names, lists, run.network)
   chosen = report.chosen_mirrors(given.names, probing.run(run, given.mirrors, 5))
   errors = report.prediction_errors(given.names, run, 10)
   others = max(awake.size - 1, 0)
@@ -60,9 +62,7 @@ test "whichever nodes have just restarted, they're in no pick and no prediction"
     // Each node has a row of its own among the picks, whether or not it has any.
     expect picks.count(name) == if awake.has(name) { 1 + others } else { 1 }
     expect errors.count(name) == if awake.has(name) { others } else { 0 }
-  }
 
-  for name in given.names {
     mirror = table_in(chosen, :chosen).row(name).cell("mirror")
     expect if awake.has(name) and others > 0 { awake.has(mirror) } else { mirror == "(none)" }
   }
@@ -102,7 +102,7 @@ test "restarts within the threshold are no updates, and the nodes still make the
 
 // The shorter route draws a back to within 6ms of the origin.
 test "a restart that stays within the threshold leaves what's published as it was" with scenarios {
-  input = "node a 0 100\nnode b 100 0\nat 20s route a b 1\n"
+  input = pair(100) + "at 20s route a b 1\n"
   options = "--duration 1m --threshold 6ms"
   without = report_of(input, options)
   restarted = report_of(input + "at 59900ms restart a", options)

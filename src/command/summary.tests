@@ -58,5 +58,5 @@ test "the summary counts the nodes whose rows show a reply but no update" (
     several => "{several} nodes {advice}\n"
   }
 
-  expect report.summary(plan, run).cut_text("repeated or late.\n").1 == expected
+  expect report.summary(plan.duration, run).cut_text("repeated or late.\n").1 == expected
 }
