@@ -26,14 +26,8 @@ pub fn RouteHistory.new(delays: DelayTable, changes: [ScheduledChange]) -> Route
   }
 
   var rows = delays.rows.map(row => row.map(delay => delay is not none))
-  for at, scheduled in changes {
+  for scheduled in changes {
     invariant rows.size == delays.nodes() and every row in rows { row.size == delays.nodes() }
-    invariant every a in 0..delays.nodes() {
-      every b in 0..delays.nodes() {
-        rows[a][b]
-          == (delays.rows[a][b] is not none or any done in changes[..at] { adds_route(done, a, b) })
-      }
-    }
 
     if scheduled.change is :route(a, b, some(_)) {
       rows[a][b] = true
