@@ -77,6 +77,11 @@ fn simulate_and_report(given: Scenario, options: Options) -> Text uses nothing {
     last mirrors.recommend_to_all returned made and identical(lists, made)
   }
 
+  claim before accuracy.judge(_, offered, _, timeout) {
+    identical(offered, given.mirrors) and timeout == options.timeout
+  }
+
+  claim before report.summary(duration, _) { duration == options.duration }
   claim before report.prediction_errors(_, _, limit) { limit == options.errors }
   claim before triples.find(_, limit) { limit == options.triples }
 

@@ -93,6 +93,8 @@ pub fn recommend_to_all(
   limit: Size,
 ) -> List<List<Recommendation>> {
   claim before recommend(_, _, _, _, most) { most == limit }
+  claim result.size == nodes.size
+  claim every client, picks in result { picks == recommend(nodes, mirrors, routes, client, limit) }
 
   List.filled_by(nodes.size, client => recommend(nodes, mirrors, routes, client, limit))
 }
