@@ -163,9 +163,9 @@ last wins. A rate for every route at a later time replaces all the earlier ones.
 A `restart` names one node, which forgets its coordinates, its confidence and the pings that it was
 waiting for. It's back at the origin at once, and publishes that if it's a move past the threshold.
 Until it counts another reply it has no prediction, so it isn't recommended or chosen, gets no
-recommendations, and is left out of the errors. It keeps its number, its neighbors and its turns, and
-a mirror is still a mirror. The report's counts cover the whole run. A node can restart any number
-of times.
+recommendations, and is left out of the errors. It keeps its number, its neighbors and its turns,
+and a mirror is still a mirror. The report's counts cover the whole run. A node can restart any
+number of times.
 
 In a long run the whole map drifts from the origin, which changes no prediction. A node that has
 restarted doesn't drag the others back there. If they're far off, it jumps to them at its first
